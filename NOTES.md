@@ -1,0 +1,21 @@
+# Notes
+
+## Open questions
+- **Where is the old Python module?** SPEC.md describes it, but none was given. legacy/formcheck.py
+  is written from that description, and the two file formats are made up with it. If a real one
+  exists, src/old_checker.py is the only code that calls it.
+- **May a "whole-number value" be negative?** Here it may, since a tax form has losses. A box that
+  mustn't be negative needs a limit that says so, such as `wages >= 0`.
+- **What if no values can make the old module's blame work?** SPEC.md asks for both diagnoses, and
+  for passing values with every diagnosis, but the most-mentioned boxes often have none. The report
+  then names them, says that they aren't a diagnosis, and gives no values.
+
+## Rules that must always hold
+1. Every diagnosis comes with whole-number values that pass all the checks, and the old checker
+   accepts them.
+2. Those values change only the boxes that the diagnosis names.
+3. A box that's marked verified is never blamed.
+4. A form that already passes gets no diagnosis.
+5. When the search calls a set the smallest, no smaller set can make the form pass. When it says that
+   it's complete, no set of that size is missing, and when it says that nothing works, nothing does.
+6. A search that stopped early is labeled as unfinished.
