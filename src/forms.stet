@@ -1,0 +1,95 @@
+// A filled-in form, its checks, and what it means to pass them. Sums are worked out in integers of
+// any size, as they are in Python, so none can overflow.
+import big { Integer }
+
+pub data Entry { name: Text, amount: Int, is_verified: Bool }
+
+// A box's position among the form's entries.
+pub type BoxId = Size
+
+// A multiple of a box, or a plain number if it has no box.
+pub data Term { factor: Int, box: BoxId? }
+
+pub table Relation | symbol: Str {
+  equal            | "="
+  at_most          | "<="
+  at_least         | ">="
+}
+
+pub data Check { name: Text, left: List<Term>, relation: Relation, right: List<Term> }
+
+// `rules_text` is the text that the checks were read from, which the old checker reads for itself.
+pub data Form { entries: List<Entry>, checks: List<Check>, rules_text: Text }
+
+// New values for some of a form's boxes.
+pub type Changes = Map<BoxId, Integer>
+
+pub spec fn amount_after(form: Form, changes: Changes, box: BoxId) -> Int {
+  if changes.get(box) is some(changed) { return changed.value() }
+  if form.entries.get(box) is some(entry) { entry.amount } else { 0 }
+}
+
+spec fn exact_term(form: Form, changes: Changes, term: Term) -> Int {
+  if term.box is some(box) { amount_after(form, changes, box) * term.factor } else { term.factor }
+}
+
+spec fn exact_total(form: Form, changes: Changes, terms: [Term]) -> Int {
+  terms.sum(term => exact_term(form, changes, term))
+}
+
+// Says in plain arithmetic that a check holds once the changes are made.
+pub spec fn holds(form: Form, changes: Changes, check: Check) -> Bool {
+  left = exact_total(form, changes, check.left)
+  right = exact_total(form, changes, check.right)
+  match check.relation {
+    :equal => left == right
+    :at_most => left <= right
+    :at_least => left >= right
+  }
+}
+
+pub spec fn all_hold(form: Form, changes: Changes) -> Bool {
+  every check in form.checks { holds(form, changes, check) }
+}
+
+pub fn Form.amount(self, changes: Changes, box: BoxId) -> Integer {
+  claim result.value() == amount_after(self, changes, box)
+
+  changes.get(box) else Integer.from_int(@entries[box].amount)
+}
+
+pub fn Form.total(self, changes: Changes, terms: [Term]) -> Integer {
+  claim result.value() == exact_total(self, changes, terms)
+
+  var total = Integer.from_int(0)
+  for term in terms {
+    total = match term.box {
+      some(box) => total.add(@amount(changes, box).mul_int(term.factor))
+      none => total.add_int(term.factor)
+    }
+  }
+
+  total
+}
+
+pub fn Form.passes_check(self, changes: Changes, check: Check) -> Bool {
+  claim result == holds(self, changes, check)
+
+  order = @total(changes, check.left).compare(@total(changes, check.right))
+  match check.relation {
+    :equal => order == 0
+    :at_most => order <= 0
+    :at_least => order >= 0
+  }
+}
+
+pub fn Form.passes(self, changes: Changes) -> Bool {
+  claim result == all_hold(self, changes)
+
+  @checks.all(check => @passes_check(changes, check))
+}
+
+// Returns the checks that the form fails as it was filled in.
+pub fn Form.failed_checks(self) -> List<Check> {
+  @checks.filter(check => not @passes_check(Map(), check))
+}

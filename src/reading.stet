@@ -1,0 +1,108 @@
+// Reads the two input files. Each has one item on a line, and # starts a comment.
+//
+//   An entry:  wages = 52000 verified
+//   A check:   income: total = wages + interest - 2 * allowance
+import scan { Scanner }
+import ./forms { BoxId, Check, Entry, Form, Relation, Term }
+
+pub type Source = rules | form
+pub data Mistake { source: Source, line: Int, message: Text }
+
+const digits = ascii_set("0123456789")
+const name_bytes = ascii_set_where(c => c is 'a'..='z' | 'A'..='Z' | '0'..='9' | '_')
+
+pub fn read_form(rules_text: Str, form_text: Str) -> Form {
+  var entries = List<Entry>(), boxes = Map<Text, BoxId>()
+  for_each_item(:form, form_text, (edit input) => {
+    entry = read_entry(edit input)
+    if boxes.has(entry.name) { fail input.error("the box {entry.name} is entered twice") }
+    boxes[entry.name] = entries.size
+    entries.push(entry)
+  })
+
+  var checks = List<Check>(), check_names = Set<Text>()
+  for_each_item(:rules, rules_text, (edit input) => {
+    check = read_check(edit input, boxes)
+    if check_names.has(check.name) { fail input.error("two checks are named {check.name}") }
+    check_names.add(check.name)
+    checks.push(check)
+  })
+
+  Form { entries, checks, rules_text }
+}
+
+fn for_each_item(source: Source, text: Str, read_item: fn(edit Scanner) fails scan.ParseError) {
+  for index, line in text.lines() {
+    (item, _) = line.cut('#')
+    if item.is_blank() { continue }
+    var input = scan.new(item)
+    read_item(edit input) catch e { fail Mistake { source, line: index + 1, message: e.message } }
+  }
+}
+
+fn read_entry(edit input: Scanner) -> Entry {
+  name = read_name(edit input, "the name of a box")
+  if not input.eat_token("=") { fail input.error("expected = after the name of the box") }
+  sign = if input.eat_token("-") { "-" } else { "" }
+  amount = read_number(edit input, sign)
+  is_verified = input.eat_keyword("verified", name_bytes)
+  if input.skip_to_token() is not none {
+    fail input.error("expected a whole number in plain digits, and then nothing or \"verified\"")
+  }
+
+  Entry { name, amount, is_verified }
+}
+
+fn read_check(edit input: Scanner, boxes: Map<Text, BoxId>) -> Check {
+  name = read_name(edit input, "the name of a check")
+  if not input.eat_token(":") { fail input.error("expected : after the name of the check") }
+  left = read_sum(edit input, boxes)
+  relation = read_relation(edit input)
+  right = read_sum(edit input, boxes)
+  if input.skip_to_token() is not none { fail input.error("expected +, - or the end of the line") }
+
+  Check { name, left, relation, right }
+}
+
+fn read_relation(edit input: Scanner) -> Relation {
+  for relation in Relation.all {
+    if input.eat_token(relation.symbol) { return relation }
+  }
+
+  fail input.error("expected +, -, =, <= or >=")
+}
+
+fn read_sum(edit input: Scanner, boxes: Map<Text, BoxId>) -> List<Term> {
+  var terms = List<Term>()
+  loop {
+    is_negative = input.eat_token("-")
+    if not is_negative and not terms.is_empty() and not input.eat_token("+") { return terms }
+    terms.push(read_term(edit input, is_negative, boxes))
+  }
+}
+
+fn read_term(edit input: Scanner, is_negative: Bool, boxes: Map<Text, BoxId>) -> Term {
+  var factor = if is_negative { -1 } else { 1 }
+  if input.skip_to_token() is some(next) and next.is_digit() {
+    factor = read_number(edit input, if is_negative { "-" } else { "" })
+    if not input.eat_token("*") { return Term { factor, box: none } }
+  }
+
+  name = read_name(edit input, "the name of a box")
+  box = boxes.get(name) else fail input.error("the form has no box named {name}")
+  Term { factor, box }
+}
+
+fn read_name(edit input: Scanner, what: Str) -> Text {
+  if not (input.skip_to_token() is some(first) and first.is_letter()) {
+    fail input.error("expected {what}")
+  }
+
+  input.eat_word(name_bytes)
+}
+
+fn read_number(edit input: Scanner, sign: Str) -> Int {
+  word: Text = input.eat_word(digits)
+  if word.is_empty() { fail input.error("expected a whole number") }
+  "{sign}{word}".to_int() else fail input.error("{sign}{word} doesn't fit in 64 bits")
+}

@@ -1,0 +1,71 @@
+import tasks
+
+fn mistake_in(rules: Str, entries: Str) -> Mistake? {
+  _ = read_form(rules, entries) catch mistake { return mistake }
+  none
+}
+
+test "entries and checks are read, around comments and blank lines" {
+  form = read_form(
+    "# Rules\r\n\r\ncap : -2*a + 7>=b_2 - 3 # why\r\n",
+    "\u{feff}a=5\n\tb_2 = -7  verified # W-2",
+  )
+
+  expect form.entries == [
+    Entry { name: "a", amount: 5, is_verified: false },
+    Entry { name: "b_2", amount: -7, is_verified: true },
+  ]
+  expect form.checks == [
+    Check {
+      name: "cap",
+      left: [Term { factor: -2, box: 0 }, Term { factor: 7, box: none }],
+      relation: :at_least,
+      right: [Term { factor: 1, box: 1 }, Term { factor: -3, box: none }],
+    },
+  ]
+}
+
+test "any 64-bit amount reads back" (amount: Int) {
+  expect read_form("", "a = {amount}").entries[0].amount == amount
+}
+
+test "a mistake in the form is reported with its line" {
+  trailing = "expected a whole number in plain digits, and then nothing or \"verified\""
+  (line, message) = each(
+    ("7a = 1", "expected the name of a box"),
+    ("b 1", "expected = after the name of the box"),
+    ("b =", "expected a whole number"),
+    ("b = 1.50", trailing[..]),
+    ("b = 1,000", trailing[..]),
+    ("b = 1 verifed", trailing[..]),
+    ("b = 9223372036854775808", "9223372036854775808 doesn't fit in 64 bits"),
+    ("a = 1", "the box a is entered twice"),
+  )
+
+  expect mistake_in("", "a = 1\n\n{line}") == Mistake { source: :form, line: 3, message }
+}
+
+test "a mistake in the rules is reported with its line" {
+  (line, message) = each(
+    (": a = 1", "expected the name of a check"),
+    ("a = 1", "expected : after the name of the check"),
+    ("d: a < 1", "expected +, -, =, <= or >="),
+    ("d: a * a = 1", "expected +, -, =, <= or >="),
+    ("d: a == 1", "expected the name of a box"),
+    ("d: a = 1 +", "expected the name of a box"),
+    ("d: 0 <= a <= 9", "expected +, - or the end of the line"),
+    ("d: a = b", "the form has no box named b"),
+    ("c: a = 2", "two checks are named c"),
+  )
+
+  expect mistake_in("c: a = 1\n{line}", "a = 1") == Mistake { source: :rules, line: 2, message }
+}
+
+test "damaged rules don't crash or hang the reader" (position: u16, new_byte: u8?) {
+  var rules = copy "c: -2 * a + 7 >= b - 3 # why\nd: a = b\n".bytes
+  index = Int(position) % rules.size
+  if new_byte is some(byte) { rules[index] = byte } else { rules.truncate(index) }
+  _ = tasks.isolated(limits: tasks.Limits { cpu: :total(1s) }, () => {
+    read_form(rules.utf8_lossy(), "a = 1\nb = 2").checks.size catch _ { 0 }
+  })
+}
