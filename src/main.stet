@@ -5,6 +5,7 @@ import cli
 import io
 import system
 import ./forms { Form }
+import ./old_checker
 import ./reading
 import ./report
 
@@ -39,7 +40,11 @@ fn load_form(options: Options) -> Form {
 
 fn run(options: Options) -> Exit {
   form = load_form(options)
-  io.write_stdout(report.describe(form)) catch e {
+  blamed = old_checker.blame(form) catch e {
+    fail Failure { exit: :no_report, message: "the old checker {e.message}" }
+  }
+
+  io.write_stdout(report.describe(form, blamed)) catch e {
     fail Failure { exit: :no_report, message: "the report is incomplete: {e}" }
   }
 

@@ -16,9 +16,11 @@ test "a form that passes gets no diagnosis" with scenarios {
     == CommandResult { stdout: "The form passes every check. There is nothing to diagnose.\n" }
 }
 
-test "failed checks are listed" with scenarios {
-  expect run_on("c: a = b + 1\nd: a >= 0", "a = 1\nb = 5")
-    == CommandResult { exit_code: 1, stdout: "The form fails 1 of 2 checks:\n  c: needs 1 = 6\n" }
+test "failed checks are listed, with the old checker's blame" with scenarios {
+  expect run_on("c: a = b + 1\nd: a >= 0", "a = 1\nb = 5") == CommandResult {
+    exit_code: 1,
+    stdout: "The form fails 1 of 2 checks:\n  c: needs 1 = 6\n\nOld checker: blames a\n",
+  }
 }
 
 test "bad input is refused, with its file and line" with scenarios {

@@ -1,7 +1,7 @@
 // Words the report.
-import ./forms { Form }
+import ./forms { BoxId, Form }
 
-pub fn describe(form: Form) -> Text {
+pub fn describe(form: Form, blamed: [BoxId]) -> Text {
   failed = form.failed_checks()
   if failed.is_empty() {
     return "The form passes every check. There is nothing to diagnose.\n"
@@ -14,5 +14,6 @@ pub fn describe(form: Form) -> Text {
     text.add("  {check.name}: needs {left} {check.relation.symbol} {right}\n")
   }
 
-  text
+  names = blamed.map(box => form.entries[box].name)
+  text + "\nOld checker: blames {names.join(", ")}\n"
 }

@@ -23,6 +23,10 @@ echo 'a = 1' > form
 expect_exit 0 rules form
 expect_text out 'passes every check'
 
+echo 'a = 2' > form
+expect_exit 1 rules form
+expect_text out 'blames a'
+
 expect_exit 2 rules missing
 expect_text err 'no such file or folder'
 

@@ -1,0 +1,42 @@
+// These tests call the real Python, unless they set its next answer.
+import ./reading { read_form }
+import ./samples
+
+fn blamed_names(rules: Str, entries: Str) -> List<Text> {
+  form = read_form(rules, entries)
+  blame(form).map(box => form.entries[box].name)
+}
+
+test "it blames the most-mentioned box, and then does the same with the failures that are left" {
+  rules = "p: a = c\nq: b = c\nr: d = e\ns: a = b"
+  expect blamed_names(rules, "a = 1\nb = 1\nc = 2\nd = 3\ne = 4") == ["c", "d"]
+  expect blamed_names(rules, "a = 1\nb = 1\nc = 2 verified\ne = 4\nd = 3") == ["a", "b", "e"]
+  expect blamed_names("p: a = 2", "a = 1 verified") == []
+}
+
+test "it fails the same checks as this program does" (sample: samples.Sample) {
+  form = sample.form()
+  expect failed_checks(form, Map()) == form.failed_checks().map(check => check.name)
+}
+
+test "it reads the same spacing and comments" {
+  form = read_form("\u{feff}# é\r\n\r\n\tc : - 2 * a+007>=b # a = 1\r\nd:-a=-5", "a = 5\nb = -2")
+  expect failed_checks(form, Map()) == ["c"]
+}
+
+test "it's given changed values, of any size" {
+  form = read_form("c: a = -9223372036854775807 * b", "a = 0\nb = 1000")
+  amount = Integer.from_int(-9223372036854775807).mul_int(1000)
+  expect failed_checks(form, Map.of_pairs([(BoxId(0), amount)])) == []
+}
+
+test "an exception is reported" {
+  form = Form { entries: [], checks: [], rules_text: "nonsense" }
+  expect failed_checks(form, Map()) fails Fault { .. }
+  expect blame(form) fails Fault { .. }
+}
+
+test "blame for a verified box or an unknown one is refused" {
+  OldChecker.blame.answer_next(:ok([each("a", "z")]))
+  expect blame(read_form("c: a = b", "a = 1 verified\nb = 2")) fails Fault { .. }
+}
