@@ -1,0 +1,118 @@
+import random
+import ./budget { OutOfSteps }
+
+// A condition on three unknowns, in plain numbers.
+data Row { factors: [Int; 3], constant: Int, is_equation: Bool = false }
+
+fn Row.holds(self, point: [Int; 3]) -> Bool {
+  sum = @factors[0] * point[0] + @factors[1] * point[1] + @factors[2] * point[2] + @constant
+  if @is_equation { sum == 0 } else { sum >= 0 }
+}
+
+fn solve_rows(rows: [Row], steps: Size = 100_000_000) -> Answer {
+  var conditions = List<Condition>(), budget = Budget(steps)
+  for index, row in rows {
+    parts = List.filled_by(3, unknown => {
+      Multiple { unknown, factor: Integer.from_int(row.factors[unknown]) }
+    })
+
+    sum = Linear(parts, Integer.from_int(row.constant))
+    conditions.push(Condition { sum, is_equation: row.is_equation, origins: [index] })
+  }
+
+  solve(conditions, edit budget)
+}
+
+fn point_of(values: Values) -> [Int; 3] {
+  var point = [0; 3]
+  for unknown, value in values {
+    point[unknown] = value.to_int() else panic("the rows are small")
+  }
+
+  point
+}
+
+fn has_small_solution(rows: [Row]) -> Bool {
+  for x in -6..=6 {
+    for y in -6..=6 {
+      for z in -6..=6 {
+        if rows.all(row => row.holds([x, y, z])) { return true }
+      }
+    }
+  }
+
+  false
+}
+
+// Rows come in pairs that leave a narrow strip, since that's where fractions fit and whole numbers
+// may not.
+fn random_rows(edit rng: random.Rng) -> List<Row> {
+  var rows = List<Row>()
+  for _ in 0..rng.between(1, 4) {
+    factors = [rng.between(-7, 7), rng.between(-7, 7), rng.between(-7, 7)]
+    constant = rng.between(-12, 12)
+    rows.push(Row { factors, constant, is_equation: rng.chance(0.2) })
+    if rng.chance(0.8) {
+      opposite = [-factors[0], -factors[1], -factors[2]]
+      rows.push(Row { factors: opposite, constant: rng.between(0, 6) - constant })
+    }
+  }
+
+  rows
+}
+
+test "a solution holds, and a contradiction's origins have no small solution" {
+  var rng = random.new(1), solved = 0
+  for _ in 0..3000 {
+    rows = random_rows(edit rng)
+    match solve_rows(rows) {
+      :solved(values) => {
+        expect rows.all(row => row.holds(point_of(values)))
+        solved += 1
+      }
+      :contradiction(origins) => expect not has_small_solution(origins.map(index => rows[index]))
+    }
+  }
+
+  expect 500 < solved < 2500
+}
+
+// From Pugh's paper: 27 <= 11x + 13y <= 45 and -10 <= 7x - 9y <= 4.
+fn rows_with_only_fractions() -> List<Row> {
+  [
+    Row { factors: [11, 13, 0], constant: -27 },
+    Row { factors: [-11, -13, 0], constant: 45 },
+    Row { factors: [7, -9, 0], constant: 10 },
+    Row { factors: [-7, 9, 0], constant: 4 },
+  ]
+}
+
+test "fractions aren't a solution" {
+  expect solve_rows(rows_with_only_fractions()) == :contradiction([0, 1, 2, 3])
+  expect solve_rows([Row { factors: [2, 4, 6], constant: 1, is_equation: true }])
+    == :contradiction([0])
+}
+
+test "a contradiction leaves out conditions that play no part" {
+  rows = [
+    Row { factors: [1, 0, 0], constant: -5 },
+    Row { factors: [0, 1, 1], constant: 3, is_equation: true },
+    Row { factors: [-1, 0, 0], constant: 4 },
+  ]
+
+  expect solve_rows(rows) == :contradiction([0, 2])
+}
+
+test "an unknown stays as near 0 as its bounds allow" {
+  rows = [
+    Row { factors: [2, 0, 0], constant: -9 },
+    Row { factors: [0, -1, 0], constant: -7 },
+    Row { factors: [0, 0, 1], constant: 100 },
+  ]
+
+  expect solve_rows(rows) is :solved(values) and point_of(values) == [5, -7, 0]
+}
+
+test "running out of steps isn't an answer" {
+  expect solve_rows(rows_with_only_fractions(), steps: 50) fails OutOfSteps {}
+}
