@@ -1,0 +1,42 @@
+import ./reading { read_form }
+import ./samples
+
+fn attempt_on(form: Form, boxes: [BoxId]) -> Attempt {
+  var budget = Budget(100_000_000)
+  Repairer(form).attempt(boxes, edit budget)
+}
+
+fn repaired_amounts(rules: Str, entries: Str, boxes: [BoxId]) -> List<Text>? {
+  :repaired(changes) = attempt_on(read_form(rules, entries), boxes) else return none
+  changes.values().map(amount => amount.text())
+}
+
+test "a box moves no further than it has to" {
+  expect repaired_amounts("c: 3 * a <= b", "a = 900\nb = 100", [0]) == ["33"]
+  expect repaired_amounts("c: 3 * a <= b", "a = 900\nb = 100\nc = 7", [2, 1]) == ["7", "2700"]
+}
+
+test "a value may need more than 64 bits" {
+  expect repaired_amounts("c: a = 1000 * b", "a = 0\nb = 9223372036854775807", [0])
+    == ["9223372036854775807000"]
+}
+
+test "a repair mustn't break a check that passed" {
+  form = read_form("spare: b >= 0\nsum: a = b\ncap: a <= 5", "a = 5\nb = 6")
+  expect attempt_on(form, [0]) == :blocked([1, 2])
+}
+
+test "a box that cancels out repairs nothing" {
+  expect attempt_on(read_form("c: a + b = a + 1", "a = 5\nb = 6"), [0]) == :blocked([0])
+}
+
+test "a repair passes, and has just the boxes that were asked for" (
+  sample: samples.Sample,
+  is_free: [Bool; samples.box_count],
+) {
+  form = sample.form()
+  boxes = List.filled_by(samples.box_count, box => BoxId(box)).filter(box => is_free[box])
+  if attempt_on(form, boxes) is :repaired(changes) {
+    expect form.passes(changes) and changes.keys() == boxes
+  }
+}
