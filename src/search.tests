@@ -1,0 +1,140 @@
+import big { Integer }
+import random
+import ./forms { Relation }
+import ./reading { read_form }
+import ./samples
+
+const generous = Limits { max_boxes: 10, max_sets: 1000, max_steps: 100_000_000 }
+
+fn search(form: Form, limits: Limits = generous) -> Outcome {
+  find_smallest(form, Repairer(form), limits)
+}
+
+fn Outcome.sets(self) -> List<List<BoxId>> { @repairs.map(changes => changes.keys()) }
+
+fn subsets_of_unverified(form: Form) -> List<List<BoxId>> {
+  var subsets: List<List<BoxId>> = [[]]
+  for box, entry in form.entries {
+    if not entry.is_verified { subsets.append(subsets.map(subset => subset + [BoxId(box)])) }
+  }
+
+  subsets
+}
+
+// A slow model of the search, which tries every subset.
+fn smallest_sets(form: Form, can_repair: fn([BoxId]) -> Bool) -> List<List<BoxId>> {
+  working = subsets_of_unverified(form).filter(subset => can_repair(subset))
+  least = working.map(subset => subset.size).min()
+  working.filter(subset => subset.size == least).sorted()
+}
+
+fn solver_can_repair(form: Form, boxes: [BoxId]) -> Bool {
+  var budget = Budget(100_000_000)
+  Repairer(form).attempt(boxes, edit budget) is :repaired(_)
+}
+
+// Tries every value from 0 to 2 for each box, without the solver.
+fn small_values_repair(form: Form, boxes: [BoxId]) -> Bool {
+  for code in 0..3.pow(boxes.size) {
+    var changes = Map<BoxId, Integer>()
+    for place, box in boxes { changes[box] = Integer.from_int(code / 3.pow(place) % 3) }
+    if form.passes(changes) { return true }
+  }
+
+  false
+}
+
+// Has random checks, and limits that keep each box from 0 to 2.
+fn random_form(edit rng: random.Rng, box_count: Int, check_count: Int) -> Form {
+  var rules = "", entries = ""
+  for box in 0..box_count {
+    entries.add("b{box} = {rng.below(3)}{if rng.chance(0.15) { " verified" } else { "" }}\n")
+    rules.add("low{box}: b{box} >= 0\nhigh{box}: b{box} <= 2\n")
+  }
+
+  for index in 0..check_count {
+    terms = List.filled_by(3, _ => "{rng.between(1, 3)} * b{rng.below(box_count)}")
+    symbol = Relation.all[rng.below(3)].symbol
+    rules.add("c{index}: {terms[0]} + {rng.below(3)} {symbol} {terms[1]} + {terms[2]}\n")
+  }
+
+  read_form(rules, entries)
+}
+
+fn expect_exactly(form: Form, expected: List<List<BoxId>>) {
+  outcome = search(form)
+  expect outcome.sets() == expected
+  expect outcome.repairs.all(changes => form.passes(changes) and changes.size == outcome.size)
+  match outcome.ending {
+    :complete => expect not expected.is_empty()
+    :impossible(checks) => {
+      alone = Form { ..form, checks: checks.map(check => form.checks[check]) }
+      expect smallest_sets(alone, boxes => solver_can_repair(alone, boxes)) == []
+    }
+    :unfinished(_) => panic("the limits are generous")
+  }
+}
+
+test "it finds what trying every value of every subset finds" {
+  var rng = random.new(1)
+  for _ in 0..400 {
+    form = random_form(edit rng, 5, 4)
+    if form.passes(Map()) { continue }
+    expect_exactly(form, smallest_sets(form, boxes => small_values_repair(form, boxes)))
+  }
+}
+
+test "it finds what solving for every subset finds, on larger forms" {
+  var rng = random.new(2)
+  for _ in 0..60 {
+    form = random_form(edit rng, 8, 6)
+    if form.passes(Map()) { continue }
+    expect_exactly(form, smallest_sets(form, boxes => solver_can_repair(form, boxes)))
+  }
+}
+
+test "it does so where values are unbounded" (sample: samples.Sample) {
+  form = sample.form()
+  if form.passes(Map()) { return }
+  expect_exactly(form, smallest_sets(form, boxes => solver_can_repair(form, boxes)))
+}
+
+// One of the first two boxes is wrong, and so is one of the last two.
+fn two_mistakes() -> Form {
+  read_form("p: a = b\nq: c = d", "a = 1\nb = 2\nc = 3\nd = 4")
+}
+
+test "with any number of steps, it's either complete or says that it isn't" {
+  all_sets: List<List<BoxId>> = [[0, 2], [0, 3], [1, 2], [1, 3]]
+  var seen_sizes = Set<Int>()
+  for max_steps in 1..300 {
+    outcome = search(two_mistakes(), Limits { ..generous, max_steps })
+    expect outcome.sets().all(boxes => all_sets.has(boxes))
+    expect outcome.ending
+      == if outcome.sets() == all_sets { :complete } else { :unfinished(:steps) }
+    seen_sizes.add(outcome.repairs.size)
+  }
+
+  expect seen_sizes.size == 5
+}
+
+test "it's unfinished only if there are more sets than were asked for" {
+  expect search(two_mistakes(), Limits { ..generous, max_sets: 4 }).ending == :complete
+  outcome = search(two_mistakes(), Limits { ..generous, max_sets: 3 })
+  expect outcome.ending == :unfinished(:sets) and outcome.repairs.size == 3
+}
+
+test "it's unfinished if it needs more boxes than were allowed" {
+  expect search(two_mistakes(), Limits { ..generous, max_boxes: 2 }).ending == :complete
+  expect search(two_mistakes(), Limits { ..generous, max_boxes: 1 })
+    == Outcome { size: 1, repairs: [], ending: :unfinished(:boxes) }
+}
+
+test "a contradiction is found even if it's longer than the largest set" {
+  form = read_form(
+    "p: a = b\nq: b = c\nr: c = d\ns: d = e",
+    "a = 1 verified\nb = 2\nc = 3\nd = 4\ne = 5 verified",
+  )
+
+  expect search(form, Limits { ..generous, max_boxes: 1 }).ending == :impossible([0, 1, 2, 3])
+}
