@@ -52,6 +52,10 @@ pub spec fn all_hold(form: Form, changes: Changes) -> Bool {
   every check in form.checks { holds(form, changes, check) }
 }
 
+pub spec fn may_blame(form: Form, box: BoxId) -> Bool {
+  box < form.entries.size and not form.entries[box].is_verified
+}
+
 pub fn Form.amount(self, changes: Changes, box: BoxId) -> Integer {
   claim result.value() == amount_after(self, changes, box)
 

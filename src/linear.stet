@@ -36,7 +36,7 @@ pub fn Linear.without(self, unknown: Unknown) -> Linear {
   Linear { multiples: @multiples.filter(each => each.unknown != unknown), constant: @constant }
 }
 
-pub fn Linear.plus(self, other: Linear) -> Linear {
+pub fn Linear.plus(take self, other: Linear) -> Linear {
   Linear(@multiples + other.multiples, @constant.add(other.constant))
 }
 

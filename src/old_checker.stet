@@ -46,6 +46,10 @@ pub fn failed_checks(form: Form, changes: Changes) -> List<Text> {
 
 // Returns the boxes that the old module blames, in the order that it blames them.
 pub fn blame(form: Form) -> List<BoxId> {
+  claim if succeeds {
+    every box in result { forms.may_blame(form, box) }
+  }
+
   verified = form.entries.filter(entry => entry.is_verified).map(entry => entry.name)
   names = match OldChecker.blame(form.rules_text, values_after(form, Map()), verified) {
     :ok(names) => names
@@ -56,6 +60,8 @@ pub fn blame(form: Form) -> List<BoxId> {
   var box_named = Map<Text, BoxId>(), boxes = Set<BoxId>()
   for box, entry in form.entries { box_named[entry.name] = box }
   for name in names {
+    invariant every box in boxes { forms.may_blame(form, box) }
+
     box = box_named.get(name) else fail Fault { message: "blamed {name}, which isn't on the form" }
     if form.entries[box].is_verified { fail Fault { message: "blamed a verified box" } }
     boxes.add(box)

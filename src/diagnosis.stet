@@ -1,0 +1,84 @@
+// Gets both diagnoses of a form. Neither the search nor the old module is trusted: every set of
+// values is checked here, and by the old checker, before it's handed on.
+import ./budget { Budget }
+import ./forms { BoxId, Changes, Form, all_hold, may_blame }
+import ./old_checker { Fault, OldChecker, values_after }
+import ./repair { Repairer }
+import ./search { Limits, Outcome }
+
+// The old module only names boxes. This says whether any values for them make the form pass.
+pub type OldVerdict = works(Changes) | cannot_work | unfinished
+
+pub data Findings { old_blame: List<BoxId>, old_verdict: OldVerdict, outcome: Outcome }
+
+// The form passes when just these boxes change, and none of them is verified.
+spec fn is_sound(form: Form, changes: Changes) -> Bool {
+  all_hold(form, changes) and every box, _ in changes { may_blame(form, box) }
+}
+
+// Returns none if the form passes.
+pub fn diagnose(form: Form, limits: Limits) -> Findings? {
+  claim if succeeds { (result is none) == all_hold(form, Map()) }
+  claim if succeeds and result is some(findings) {
+    every changes in findings.outcome.repairs { is_sound(form, changes) }
+      and every box in findings.old_blame { may_blame(form, box) }
+      and if findings.old_verdict is :works(changes) { is_sound(form, changes) }
+  }
+
+  // The old checker accepted each set of values.
+  claim if succeeds and result is some(findings) {
+    every changes in findings.outcome.repairs { confirm(form, changes) returned _ }
+      and if findings.old_verdict is :works(changes) { confirm(form, changes) returned _ }
+  }
+
+  if old_checker.failed_checks(form, Map()) != form.failed_checks().map(check => check.name) {
+    fail Fault { message: "disagrees about which checks fail" }
+  }
+
+  if form.passes(Map()) { return none }
+
+  repairer = Repairer(form)
+  old_blame = old_checker.blame(form)
+  old_verdict = judge_blame(repairer, old_blame, limits)
+  if old_verdict is :works(changes) { confirm(form, changes) }
+
+  outcome = search.find_smallest(form, repairer, limits)
+  for changes in outcome.repairs { confirm(form, changes) }
+
+  Findings { old_blame, old_verdict, outcome }
+}
+
+// This has its own steps, so that a poor blame can't use up the search's.
+fn judge_blame(repairer: Repairer, boxes: [BoxId], limits: Limits) -> OldVerdict {
+  var budget = Budget(limits.max_steps)
+  attempt = repairer.attempt(boxes, edit budget) catch _ { return :unfinished }
+  match attempt {
+    :repaired(changes) => :works(changes)
+    :blocked(_) => :cannot_work
+  }
+}
+
+fn confirm(form: Form, changes: Changes) {
+  claim if succeeds { is_sound(form, changes) }
+  claim if succeeds {
+    last OldChecker.failed_checks(rules, values) returned :ok(names)
+      and rules == form.rules_text
+      and values == values_after(form, changes)
+      and names.is_empty()
+  }
+
+  if changes.any((box, _) => form.entries[box].is_verified) {
+    panic("a repair changes a verified box")
+  }
+
+  if not form.passes(changes) { panic("a repair doesn't pass the checks") }
+
+  rejected = old_checker.failed_checks(form, changes)
+  if not rejected.is_empty() {
+    fail Fault { message: "rejects values that should pass {rejected.join(", ")}" }
+  }
+}
+
+pub fn Findings.is_finished(self) -> Bool {
+  @outcome.ending is not :unfinished(_) and @old_verdict is not :unfinished
+}

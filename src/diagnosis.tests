@@ -1,0 +1,50 @@
+import big { Integer }
+import ./reading { read_form }
+import ./samples
+
+const generous = Limits { max_boxes: 10, max_sets: 1000, max_steps: 100_000_000 }
+
+fn findings_for(form: Form, limits: Limits = generous) -> Findings {
+  diagnose(form, limits) else panic("the form fails")
+}
+
+fn change(box: BoxId, amount: Int) -> Changes { Map.of_pairs([(box, Integer.from_int(amount))]) }
+
+test "any form gets its findings, and the old blame never beats the search" (
+  sample: samples.Sample,
+) {
+  findings = diagnose(sample.form(), generous) else return
+  expect findings.is_finished()
+  if findings.old_verdict is :works(changes) {
+    expect findings.outcome.ending == :complete and findings.outcome.size <= changes.size
+  }
+}
+
+test "the old blame gets values if it has any" {
+  findings = findings_for(read_form("p: a = b", "a = 1\nb = 2"))
+  expect findings.old_verdict == :works(change(0, 2))
+  expect findings.outcome.repairs == [change(0, 2), change(1, 1)]
+}
+
+test "the old blame gets none if it would break another check" {
+  findings = findings_for(read_form("p: a = b\nq: a <= 1", "a = 1\nb = 2"))
+  expect findings.old_blame == [0] and findings.old_verdict == :cannot_work
+  expect findings.outcome.repairs == [change(1, 1)]
+}
+
+test "running out of steps doesn't count against the old blame" {
+  findings =
+    findings_for(read_form("p: a = b", "a = 1\nb = 2"), Limits { ..generous, max_steps: 1 })
+  expect findings.old_verdict == :unfinished and not findings.is_finished()
+}
+
+// The old checker is asked about the form, then the old blame's values, then the search's two sets.
+test "there are no findings if the old checker objects at any point" {
+  answers: List<List<Text>> = [["p"], [], [], []]
+  objection = each(0..4)
+  for call, answer in answers {
+    OldChecker.failed_checks.answer_next(:ok(if call == objection { ["other"] } else { answer }))
+  }
+
+  expect diagnose(read_form("p: a = b", "a = 1\nb = 2"), generous) fails Fault { .. }
+}
