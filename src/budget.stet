@@ -1,10 +1,10 @@
 // Bounds a search by its work and not by the clock, so that the same input always gets the same
 // report.
 
-pub type Budget { pub readonly steps_left: Size }
+pub type Budget { steps_left: Int }
 pub data OutOfSteps {}
 
-pub fn Budget.new(steps: Size) -> Budget { Budget { steps_left: steps } }
+pub fn Budget.new(steps: Int) -> Budget { Budget { steps_left: steps } }
 
 pub fn Budget.spend(edit self, steps: Int) {
   require steps >= 0

@@ -1,24 +1,32 @@
 // which-box RULES FORM
 //
-// Says which of a tax form's checks fail.
+// Prints the checks that a tax form fails, the old module's diagnosis and the search's.
 import cli
 import io
 import system
+import ./diagnosis
 import ./forms { Form }
-import ./old_checker
 import ./reading
 import ./report
+import ./search { BoxCount, Count, Limits }
 
 // Finds the smallest sets of boxes that could explain a form's failed checks.
-data Options { rules: cli.File, form: cli.File }
+data Options {
+  rules: cli.File,                // the checks, such as "income: total = wages + interest"
+  form: cli.File,                 // the entries, such as "wages = 52000 verified"
+  max_boxes: BoxCount = 6,        // try sets of up to N boxes
+  max_sets: Count = 20,           // list up to N sets
+  max_steps: Count = 10_000_000,  // stop after N steps of work
+}
 
 Options is cli.Cli { rules as "RULES", form as "FORM" }
 
-table Exit  | code: u8 {
-  passes    | 0
-  explained | 1
-  bad_input | 2
-  no_report | 4
+table Exit   | code: u8 {
+  passes     | 0
+  finished   | 1
+  bad_input  | 2
+  unfinished | 3
+  no_report  | 4
 }
 
 type Failure { exit: Exit, message: Text }
@@ -40,15 +48,24 @@ fn load_form(options: Options) -> Form {
 
 fn run(options: Options) -> Exit {
   form = load_form(options)
-  blamed = old_checker.blame(form) catch e {
+  limits = Limits {
+    max_boxes: options.max_boxes,
+    max_sets: options.max_sets,
+    max_steps: options.max_steps,
+  }
+
+  findings = diagnosis.diagnose(form, limits) catch e {
     fail Failure { exit: :no_report, message: "the old checker {e.message}" }
   }
 
-  io.write_stdout(report.describe(form, blamed)) catch e {
+  io.write_stdout(report.describe(form, findings)) catch e {
     fail Failure { exit: :no_report, message: "the report is incomplete: {e}" }
   }
 
-  if form.passes(Map()) { :passes } else { :explained }
+  match findings {
+    none => :passes
+    some(found) => if found.is_finished() { :finished } else { :unfinished }
+  }
 }
 
 fn main() -> u8 {

@@ -1,5 +1,6 @@
 // These tests run the real main on a simulated machine.
 import server/scenarios { CommandResult, run_command }
+import ./old_checker { OldChecker }
 
 // Runs the command on a machine that has these two files.
 fn run_on(rules: Str, form: Str, arguments: Str = "rules form") -> CommandResult {
@@ -16,10 +17,115 @@ test "a form that passes gets no diagnosis" with scenarios {
     == CommandResult { stdout: "The form passes every check. There is nothing to diagnose.\n" }
 }
 
-test "failed checks are listed, with the old checker's blame" with scenarios {
-  expect run_on("c: a = b + 1\nd: a >= 0", "a = 1\nb = 5") == CommandResult {
-    exit_code: 1,
-    stdout: "The form fails 1 of 2 checks:\n  c: needs 1 = 6\n\nOld checker: blames a\n",
+const income_rules: [u8] = embed "../examples/income.rules"
+const typo_form: [u8] = embed "../examples/typo.form"
+
+test "the example's two typos are found, where the old checker goes wrong" with scenarios {
+  stdout = """
+    The form fails 4 of 9 checks:
+      w2_total: needs 25000 = 52000
+      income: needs 52300 = 25300
+      earned: needs 53200 = 26200
+      adjusted: needs 47000 = 47900
+
+    Old checker, by the most-mentioned box:
+      Not a diagnosis: it blames wages, tips,
+      but no values for just those boxes pass every check.
+
+    Search, for the smallest sets:
+      Blame wages, retirement. For example:
+        wages = 52000  # was 25000
+        retirement = 6500  # was 5600
+      Complete: found 1 set of 2 boxes. No other set this small works.
+
+    """
+
+  expect run_on(income_rules.utf8_lossy(), typo_form.utf8_lossy())
+    == CommandResult { exit_code: 1, stdout }
+}
+
+test "both diagnoses come with values, and ties are listed" with scenarios {
+  stdout = """
+    The form fails 1 of 1 check:
+      sum: needs 9 = 12
+
+    Old checker, by the most-mentioned box:
+      Blame b. For example:
+        b = -1  # was 2
+
+    Search, for the smallest sets:
+      Blame b. For example:
+        b = -1  # was 2
+      Blame total. For example:
+        total = 12  # was 9
+      Complete: found 2 sets of 1 box. No other set this small works.
+
+    """
+
+  expect run_on("sum: total = a + b", "a = 10 verified\nb = 2\ntotal = 9")
+    == CommandResult { exit_code: 1, stdout }
+}
+
+test "a box that the old checker needn't have blamed keeps its entry" with scenarios {
+  outcome = run_on("p: a + b >= 1\nq: a + c >= 1\nr: b >= 1\ns: c >= 1", "a = 0\nb = 0\nc = 0")
+
+  expect outcome.stdout.contains("  Blame a, b, c. For example:\n    a = 0  # as entered\n")
+  expect outcome.stdout.contains("  Blame b, c. For example:\n")
+}
+
+test "verified boxes aren't blamed, even if nothing else can be" with scenarios {
+  stdout = """
+    The form fails 1 of 1 check:
+      same: needs 1 = 2
+
+    Old checker, by the most-mentioned box:
+      It finds no box to blame.
+
+    Search, for the smallest sets:
+      Complete: there is no diagnosis.
+      Whatever the unverified boxes hold, one of these checks fails: same.
+
+    """
+
+  expect run_on("same: a = b", "a = 1 verified\nb = 2 verified\nc = 3")
+    == CommandResult { exit_code: 1, stdout }
+}
+
+test "a search that stops at any limit is labeled, with what it knows" with scenarios {
+  (option, value, known) = each(
+    ("--max-boxes", 1, "No set of up to 1 box works."),
+    ("--max-sets", 3, "Found 3 sets of 2 boxes. No smaller set works, but others of this size do."),
+    ("--max-steps", 1, "Nothing was found yet. A diagnosis needs at least 1 box."),
+    ("--max-steps", 12, "Nothing was found yet. A diagnosis needs at least 2 boxes."),
+    (
+      "--max-steps",
+      70,
+      "Found 1 set of 2 boxes. No smaller set works, but others of this size may.",
+    ),
+  )
+
+  outcome =
+    run_on("p: a = b\nq: c = d", "a = 1\nb = 2\nc = 3\nd = 4", "rules form {option} {value}")
+  expect outcome.exit_code == 3 and not outcome.stdout.contains("Complete")
+  expect outcome.stdout.ends_with("  UNFINISHED: the search stopped at {option}.\n  {known}\n")
+}
+
+test "an unfinished search for the old blame's values is labeled too" with scenarios {
+  expect run_on("p: a = b", "a = 1\nb = 2", "rules form --max-steps 1").stdout.contains(
+    "  UNFINISHED: it blames a,\n  but the search for their values stopped at --max-steps.\n"
+  )
+}
+
+test "a limit of 0 is refused" with scenarios {
+  option = each("--max-boxes", "--max-sets", "--max-steps")
+  expect run_on("", "", "rules form {option} 0").exit_code == 2
+}
+
+test "nothing is reported if the old checker disagrees" with scenarios {
+  OldChecker.failed_checks.answer_next(:ok([]))
+  expect run_on("p: a = b", "a = 1\nb = 2") == CommandResult {
+    exit_code: 4,
+    stderr: "which-box: the old checker disagrees about which checks fail\n",
   }
 }
 

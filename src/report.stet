@@ -1,19 +1,83 @@
 // Words the report.
-import ./forms { BoxId, Form }
+import ./diagnosis { Findings }
+import ./forms { BoxId, Changes, Form }
+import ./search { Limit, Outcome }
 
-pub fn describe(form: Form, blamed: [BoxId]) -> Text {
+pub fn describe(form: Form, findings: Findings?) -> Text {
+  found = findings else return "The form passes every check. There is nothing to diagnose.\n"
+  [failures(form), old_section(form, found), search_section(form, found.outcome)].join("\n")
+}
+
+fn failures(form: Form) -> Text {
   failed = form.failed_checks()
-  if failed.is_empty() {
-    return "The form passes every check. There is nothing to diagnose.\n"
-  }
-
-  var text = "The form fails {failed.size} of {form.checks.size.with_noun("check")}:\n"
+  var text =
+    "The form fails {failed.size.with_commas()} of {form.checks.size.with_noun("check")}:\n"
   for check in failed {
     left = form.total(Map(), check.left)
     right = form.total(Map(), check.right)
     text.add("  {check.name}: needs {left} {check.relation.symbol} {right}\n")
   }
 
-  names = blamed.map(box => form.entries[box].name)
-  text + "\nOld checker: blames {names.join(", ")}\n"
+  text
 }
+
+fn old_section(form: Form, findings: Findings) -> Text {
+  heading = "Old checker, by the most-mentioned box:\n"
+  if findings.old_blame.is_empty() { return heading + "  It finds no box to blame.\n" }
+
+  blamed = box_names(form, findings.old_blame)
+  heading + match findings.old_verdict {
+    :works(changes) => repair(form, changes)
+    :cannot_work => "  Not a diagnosis: it blames {blamed},\n"
+      + "  but no values for just those boxes pass every check.\n"
+    :unfinished => "  UNFINISHED: it blames {blamed},\n"
+      + "  but the search for their values stopped at {option(:steps)}.\n"
+  }
+}
+
+fn search_section(form: Form, outcome: Outcome) -> Text {
+  var text = "Search, for the smallest sets:\n"
+  for changes in outcome.repairs { text.add(repair(form, changes)) }
+
+  found = "{outcome.repairs.size.with_noun("set")} of {boxes(outcome.size)}"
+  text + match outcome.ending {
+    :complete => "  Complete: found {found}. No other set this small works.\n"
+    :impossible(checks) => {
+      names = checks.map(check => form.checks[check].name).join(", ")
+      "  Complete: there is no diagnosis.\n"
+        + "  Whatever the unverified boxes hold, one of these checks fails: {names}.\n"
+    }
+    :unfinished(limit) => {
+      known = match limit {
+        :boxes => "No set of up to {boxes(outcome.size)} works."
+        :sets => "Found {found}. No smaller set works, but others of this size do."
+        :steps if not outcome.repairs.is_empty() =>
+          "Found {found}. No smaller set works, but others of this size may."
+        :steps => "Nothing was found yet. A diagnosis needs at least {boxes(outcome.size)}."
+      }
+
+      "  UNFINISHED: the search stopped at {option(limit)}.\n  {known}\n"
+    }
+  }
+}
+
+table option(limit: Limit) -> Str {
+  :boxes => "--max-boxes"
+  :sets  => "--max-sets"
+  :steps => "--max-steps"
+}
+
+fn repair(form: Form, changes: Changes) -> Text {
+  var text = "  Blame {box_names(form, changes.keys())}. For example:\n"
+  for box, amount in changes {
+    entry = form.entries[box]
+    note = if amount.to_int() == entry.amount { "as entered" } else { "was {entry.amount}" }
+    text.add("    {entry.name} = {amount}  # {note}\n")
+  }
+
+  text
+}
+
+fn box_names(form: Form, ids: [BoxId]) -> Text { ids.map(box => form.entries[box].name).join(", ") }
+
+fn boxes(count: Int) -> Text { count.with_noun("box", "boxes") }

@@ -10,7 +10,7 @@ import ./repair { CheckId, Repairer }
 
 // The search goes one call deeper for each box.
 pub type BoxCount = Int where 1 <= it <= 1000
-pub type Count = Size where it >= 1
+pub type Count = Int where it >= 1
 
 pub data Limits { max_boxes: BoxCount, max_sets: Count, max_steps: Count }
 pub type Limit = boxes | sets | steps

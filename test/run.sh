@@ -25,7 +25,10 @@ expect_text out 'passes every check'
 
 echo 'a = 2' > form
 expect_exit 1 rules form
-expect_text out 'blames a'
+expect_text out 'a = 1  # was 2'
+
+expect_exit 3 rules form --max-steps 1
+expect_text out UNFINISHED
 
 expect_exit 2 rules missing
 expect_text err 'no such file or folder'
