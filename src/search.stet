@@ -132,18 +132,27 @@ fn Search.next_candidates(edit self) -> List<BoxId> {
   }
 
   unmet.sort_by(boxes => boxes.size)
-  if @chosen.size + count_disjoint(unmet) > @size { return [] }
-  unmet.first() else panic("a set is only extended if it misses a conflict")
+  (needed, needed_from) = disjoint_conflicts(unmet)
+  room = @size - @chosen.size
+  if needed > room { return [] }
+
+  // With no box to spare, the rest of the set has to come from the disjoint conflicts.
+  if needed == room {
+    for edit boxes in unmet { boxes.retain(box => needed_from.has(box)) }
+  }
+
+  unmet.min_by(boxes => boxes.size) else panic("a set is only extended if it misses a conflict")
 }
 
-// Counts some conflicts that have no box in common. Each needs a box of its own.
-fn count_disjoint(conflicts: [List<BoxId>]) -> Int {
-  var used = Set<BoxId>(), count = 0
+// Picks some conflicts that have no box in common, so that each needs a box of its own. Returns how
+// many it picked, and their boxes.
+fn disjoint_conflicts(conflicts: [List<BoxId>]) -> (Int, Set<BoxId>) {
+  var count = 0, used = Set<BoxId>()
   for boxes in conflicts {
     if boxes.any(box => used.has(box)) { continue }
     used.extend(boxes)
     count += 1
   }
 
-  count
+  (count, used)
 }
