@@ -1,0 +1,67 @@
+#!/usr/bin/env python3
+"""Runs the built program, $PROGRAM, on a very large form, and on forms that are too hard for it."""
+
+import os
+import random
+import re
+import subprocess
+
+
+def run(rules, amounts, verified=(), options=()):
+    with open("rules", "w") as file:
+        file.writelines(f"c{index}: {rule}\n" for index, rule in enumerate(rules))
+    with open("form", "w") as file:
+        for box, amount in amounts.items():
+            file.write(f"{box} = {amount}{' verified' if box in verified else ''}\n")
+    command = [os.environ["PROGRAM"], "rules", "form", *options]
+    done = subprocess.run(command, capture_output=True, text=True, timeout=50)
+    assert done.stderr == "", done.stderr
+    return done.returncode, done.stdout.partition("Search, for the smallest sets:\n")[2]
+
+
+def typos_in_a_large_grid():
+    """Each of 10,000 cells is in a row's total and a column's, so six typos have one explanation."""
+    rng = random.Random(1)
+    side = range(100)
+    amounts = {f"r{row}c{column}": rng.randrange(100_000) for row in side for column in side}
+    rules = [f"{cell} >= 0" for cell in amounts]
+    totals = {f"row{row}": [f"r{row}c{column}" for column in side] for row in side}
+    totals |= {f"column{column}": [f"r{row}c{column}" for row in side] for column in side}
+    for total, cells in totals.items():
+        amounts[total] = sum(amounts[cell] for cell in cells)
+        rules.append(f"{total} = {' + '.join(cells)}")
+
+    truth = {f"r{7 * index}c{11 * index}": None for index in range(6)}
+    for index, cell in enumerate(truth):
+        truth[cell] = amounts[cell]
+        amounts[cell] += 10**index
+
+    code, report = run(rules, amounts)
+    assert code == 1 and "Complete: found 1 set of 6 boxes" in report, report
+    assert {box: int(value) for box, value in re.findall(r"(\w+) = (\d+)", report)} == truth, report
+
+
+def too_many_sets_to_try():
+    """This is the vertex cover problem, on a graph with 200 nodes."""
+    rng = random.Random(2)
+    amounts = {f"b{index}": 0 for index in range(200)}
+    rules = ["{} + {} >= 1".format(*rng.sample(list(amounts), 2)) for _ in range(1000)]
+    code, report = run(rules, amounts, options=["--max-boxes", "1000"])
+    assert code == 3 and "UNFINISHED: the search stopped at --max-steps" in report, report
+
+
+def too_many_limits_to_solve():
+    """Removing one box from these squares the number of conditions."""
+    rng = random.Random(3)
+    amounts = {f"b{index}": 0 for index in range(12)}
+    rules = [
+        " ".join(f"{rng.choice('+-')} {rng.randrange(2, 10**9)} * {box}" for box in amounts)
+        for _ in range(60)
+    ]
+    code, report = run([f"0 {rule} >= 1" for rule in rules], amounts)
+    assert code == 3 and "UNFINISHED: the search stopped at --max-steps" in report, report
+
+
+typos_in_a_large_grid()
+too_many_sets_to_try()
+too_many_limits_to_solve()
