@@ -42,6 +42,9 @@ type Search {
 pub fn find_smallest(form: Form, repairer: Repairer, limits: Limits) -> Outcome {
   require not repairer.failed_checks.is_empty()
 
+  // If the steps run out anywhere, the outcome says that it's unfinished.
+  claim if result.ending is not :unfinished(_) { Budget.spend never failed }
+
   var search = Search { form, repairer, limits, budget: Budget(limits.max_steps) }
   ending = search.run() catch e {
     match e {
@@ -93,6 +96,8 @@ fn Search.learn_conflict(edit self, checks: [CheckId]) {
 
 // Tries each way of adding to the chosen boxes until there are `size` of them.
 fn Search.extend(edit self) {
+  claim if not fails budget.OutOfSteps { Budget.spend never failed }
+
   @budget.spend(1 + @conflicts.size * @chosen.size)
   if @conflicts.all(conflict => @is_met(conflict)) {
     match @repairer.attempt(@chosen.sorted(), edit @budget) {

@@ -26,6 +26,8 @@ data Bound { factor: Integer, condition: Condition }
 
 // Where an unknown has a choice of values, it gets one that's near 0.
 pub fn solve(take conditions: List<Condition>, edit budget: Budget) -> Answer {
+  claim if succeeds { Budget.spend never failed }
+
   var removals = List<Removal>()
   loop {
     if simplify(edit conditions, edit budget) is some(origins) { return :contradiction(origins) }
@@ -237,6 +239,8 @@ fn Bound.slack(self, unknown: Unknown, values: Values) -> Integer {
 
 // Solves `others` together with `bounds`, when the two shadows differ.
 fn solve_inexact(others: List<Condition>, bounds: Bounds, edit budget: Budget) -> Answer {
+  claim if succeeds { Budget.spend never failed }
+
   if solve(others + bounds.shadow(:dark, edit budget), edit budget) is :solved(values) {
     return :solved(restore([:bounded(bounds)], values))
   }
