@@ -19,3 +19,21 @@
 5. When the search calls a set the smallest, no smaller set can make the form pass. When it says that
    it's complete, no set of that size is missing, and when it says that nothing works, nothing does.
 6. A search that stopped early is labeled as unfinished.
+
+## Other rules
+- A name starts with an ASCII letter, and goes on with letters, digits and underscores. Case matters.
+- A number in a file is plain digits, with no commas or cents, and has to fit in 64 bits. Sums and
+  example values can be of any size.
+- A box that's entered twice is refused, and so are two checks with one name. A box that no check
+  mentions is allowed.
+- "Smallest" means fewest boxes. Larger sets aren't listed, and ties are in the form's order. If
+  there are more than `--max-sets`, those listed are the first that were found.
+- Where a box could take several values, the example is one near its entry. For a single box it's the
+  nearest.
+- The old module passes over verified boxes, and breaks a tie by the form's order. If it blames a box
+  that needn't change, that box's example is marked "as entered".
+- The search for the old blame's values gets its own `--max-steps`, and the other limits don't apply
+  to it.
+- The old module itself has no limit on time. Its blaming is quadratic in the number of failed checks.
+- If no change to unverified boxes can work, the report names some checks that can't all pass. They
+  may not be the fewest that can't.
