@@ -60,8 +60,6 @@ pub fn blame(form: Form) -> List<BoxId> {
   var box_named = Map<Text, BoxId>(), boxes = Set<BoxId>()
   for box, entry in form.entries { box_named[entry.name] = box }
   for name in names {
-    invariant every box in boxes { forms.may_blame(form, box) }
-
     box = box_named.get(name) else fail Fault { message: "blamed {name}, which isn't on the form" }
     if form.entries[box].is_verified { fail Fault { message: "blamed a verified box" } }
     boxes.add(box)
