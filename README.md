@@ -62,7 +62,7 @@ known so far.
 ## How sure it is
 
 **Proved,** of the form as it was read and the findings before they're worded:
-- A form gets findings if it fails a check, and none if it passes them all.
+- A form that passes every check gets no diagnosis, and one that fails any is never called passing.
 - Whether a check passes is worked out exactly, however large the sums.
 - If the search for the smallest sets runs out of steps, it's marked unfinished.
 
