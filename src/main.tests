@@ -1,6 +1,9 @@
 // These tests run the real main on a simulated machine.
+import random
 import server/scenarios { CommandResult, run_command }
 import ./old_checker { OldChecker }
+import ./read_back
+import ./samples
 
 // Runs the command on a machine that has these two files.
 fn run_on(rules: Str, form: Str, arguments: Str = "rules form") -> CommandResult {
@@ -64,6 +67,45 @@ test "both diagnoses come with values, and ties are listed" with scenarios {
 
   expect run_on("sum: total = a + b", "a = 10 verified\nb = 2\ntotal = 9")
     == CommandResult { exit_code: 1, stdout }
+}
+
+// Runs the command, checks all that it printed, and returns the kinds of thing that it said.
+fn run_and_read_back(files: samples.Files, limits: Limits) -> Set<read_back.Statement> {
+  options = "--max-boxes {limits.max_boxes} --max-sets {limits.max_sets}"
+  outcome =
+    run_on(files.rules, files.entries, "rules form {options} --max-steps {limits.max_steps}")
+  expect outcome.stderr == ""
+
+  said = read_back.check_report(files, limits, outcome.stdout)
+  is_unfinished = outcome.stdout.contains("UNFINISHED")
+  expect outcome.exit_code == if said.has(:passes) { 0 } else if is_unfinished { 3 } else { 1 }
+  said
+}
+
+test "all that a report says is true, and the old checker accepts the printed values"
+    with scenarios {
+  var rng = random.new(1), seen = Set<read_back.Statement>()
+  for _ in 0..600 {
+    limits = Limits {
+      max_boxes: rng.between(1, 4),
+      max_sets: rng.between(1, 5),
+      max_steps: if rng.chance(0.4) { rng.between(1, 200) } else { 100_000 },
+    }
+
+    seen.add_all(run_and_read_back(samples.random_files(edit rng), limits))
+  }
+
+  // Drawn forms seldom get a needless blame, or run out of steps between two sets.
+  tied = samples.Files {
+    rules: "p: a + b >= 1\nq: a + c >= 1\nr: b >= 1\ns: c >= 1\nt: d = e",
+    entries: "a = 0\nb = 0\nc = 0\nd = 1\ne = 2",
+  }
+
+  for max_steps in 1..200 by 5 {
+    seen.add_all(run_and_read_back(tied, Limits { max_boxes: 3, max_sets: 2, max_steps }))
+  }
+
+  expect read_back.Statement.all.filter(statement => not seen.has(statement)) == []
 }
 
 test "a box that the old checker needn't have blamed keeps its entry" with scenarios {

@@ -1,5 +1,6 @@
 // Small generated forms, for the tests of several modules. They have so few boxes that checks
 // overlap.
+import random
 import ./forms { Form, Relation }
 import ./reading
 
@@ -31,4 +32,23 @@ pub fn Sample.form(self) -> Form {
   }
 
   reading.read_form(rules, entries)
+}
+
+pub data Files { rules: Text, entries: Text }
+
+// Has five boxes. Some amounts are so large that a multiple of one needs more than 64 bits.
+pub fn random_files(edit rng: random.Rng) -> Files {
+  var rules = "", entries = ""
+  for box in 0..5 {
+    amount = rng.between(-3, 3) * if rng.chance(0.15) { 3_000_000_000_000_000_000 } else { 1 }
+    entries.add("b{box} = {amount}{if rng.chance(0.2) { " verified" } else { "" }}\n")
+  }
+
+  for index in 0..rng.between(1, 5) {
+    symbol = ["=", "<=", ">="][rng.below(3)]
+    right = "{rng.between(-9, 9)} {signed(rng.between(-4, 4))} * b{rng.below(5)}"
+    rules.add("c{index}: {rng.between(1, 2)} * b{rng.below(5)} {symbol} {right}\n")
+  }
+
+  Files { rules, entries }
 }

@@ -1,6 +1,7 @@
 import big { Integer }
 import random
 import ./forms { Relation }
+import ./every_subset { smallest_sets, solver_can_repair }
 import ./reading { read_form }
 import ./samples
 
@@ -11,27 +12,6 @@ fn search(form: Form, limits: Limits = generous) -> Outcome {
 }
 
 fn Outcome.sets(self) -> List<List<BoxId>> { @repairs.map(changes => changes.keys()) }
-
-fn subsets_of_unverified(form: Form) -> List<List<BoxId>> {
-  var subsets: List<List<BoxId>> = [[]]
-  for box, entry in form.entries {
-    if not entry.is_verified { subsets.append(subsets.map(subset => subset + [BoxId(box)])) }
-  }
-
-  subsets
-}
-
-// A slow model of the search, which tries every subset.
-fn smallest_sets(form: Form, can_repair: fn([BoxId]) -> Bool) -> List<List<BoxId>> {
-  working = subsets_of_unverified(form).filter(subset => can_repair(subset))
-  least = working.map(subset => subset.size).min()
-  working.filter(subset => subset.size == least).sorted()
-}
-
-fn solver_can_repair(form: Form, boxes: [BoxId]) -> Bool {
-  var budget = Budget(100_000_000)
-  Repairer(form).attempt(boxes, edit budget) is :repaired(_)
-}
 
 // Tries every value from 0 to 2 for each box, without the solver.
 fn small_values_repair(form: Form, boxes: [BoxId]) -> Bool {
