@@ -7,13 +7,18 @@ import ./repair { Repairer }
 import ./search { Limits, Outcome }
 
 // The old module only names boxes. This says whether any values for them make the form pass.
-pub type OldVerdict = works(Changes) | cannot_work | unfinished
+pub type OldVerdict = blames_nothing | works(Changes) | cannot_work | unfinished
 
 pub data Findings { old_blame: List<BoxId>, old_verdict: OldVerdict, outcome: Outcome }
 
 // The form passes when just these boxes change, and none of them is verified.
 spec fn is_sound(form: Form, changes: Changes) -> Bool {
   all_hold(form, changes) and every box, _ in changes { may_blame(form, box) }
+}
+
+// One of the two searches stopped at a limit.
+pub spec fn stopped_early(findings: Findings) -> Bool {
+  findings.old_verdict is :unfinished or findings.outcome.ending is :unfinished(_)
 }
 
 // Returns none if the form passes.
@@ -50,6 +55,10 @@ pub fn diagnose(form: Form, limits: Limits) -> Findings? {
 
 // This has its own steps, so that a poor blame can't use up the search's.
 fn judge_blame(repairer: Repairer, boxes: [BoxId], limits: Limits) -> OldVerdict {
+  claim if result is not :unfinished { Budget.spend never failed }
+
+  if boxes.is_empty() { return :blames_nothing }
+
   var budget = Budget(limits.max_steps)
   attempt = repairer.attempt(boxes, edit budget) catch _ { return :unfinished }
   match attempt {
@@ -80,5 +89,7 @@ fn confirm(form: Form, changes: Changes) {
 }
 
 pub fn Findings.is_finished(self) -> Bool {
+  claim result == not stopped_early(self)
+
   @outcome.ending is not :unfinished(_) and @old_verdict is not :unfinished
 }

@@ -47,6 +47,16 @@ fn load_form(options: Options) -> Form {
 }
 
 fn run(options: Options) -> Exit {
+  // What's printed is the report of the findings, and the exit code agrees with them.
+  claim if succeeds {
+    last diagnosis.diagnose(form, _) returned findings
+      and io.printed() == report.describe(form, findings)
+      and result.code == match findings {
+        none => 0
+        some(found) => if diagnosis.stopped_early(found) { 3 } else { 1 }
+      }
+  }
+
   form = load_form(options)
   limits = Limits {
     max_boxes: options.max_boxes,

@@ -158,6 +158,20 @@ test "an unfinished search for the old blame's values is labeled too" with scena
   )
 }
 
+test "the exit code says unfinished even if only the old blame's search is" with scenarios {
+  outcome = run_on("p: v = 1\nq: a = b", "v = 2 verified\na = 1\nb = 2", "rules form --max-steps 1")
+  expect outcome.stdout.contains("UNFINISHED: it blames a,")
+  expect outcome.stdout.contains("Complete: there is no diagnosis.")
+  expect outcome.exit_code == 3
+}
+
+test "an empty blame needs no search, so it doesn't leave a complete report unfinished"
+    with scenarios {
+  outcome = run_on("same: a = b", "a = 1 verified\nb = 2 verified", "rules form --max-steps 2")
+  expect outcome.stdout.contains("Complete") and not outcome.stdout.contains("UNFINISHED")
+  expect outcome.exit_code == 1
+}
+
 test "a limit of 0 is refused" with scenarios {
   option = each("--max-boxes", "--max-sets", "--max-steps")
   expect run_on("", "", "rules form {option} 0").exit_code == 2

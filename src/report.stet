@@ -1,9 +1,11 @@
 // Words the report.
-import ./diagnosis { Findings }
+import ./diagnosis { Findings, stopped_early }
 import ./forms { BoxId, Changes, Form }
 import ./search { Limit, Outcome }
 
 pub fn describe(form: Form, findings: Findings?) -> Text {
+  claim if findings is some(found) and stopped_early(found) { result.contains("UNFINISHED") }
+
   found = findings else return "The form passes every check. There is nothing to diagnose.\n"
   [failures(form), old_section(form, found), search_section(form, found.outcome)].join("\n")
 }
@@ -22,11 +24,12 @@ fn failures(form: Form) -> Text {
 }
 
 fn old_section(form: Form, findings: Findings) -> Text {
-  heading = "Old checker, by the most-mentioned box:\n"
-  if findings.old_blame.is_empty() { return heading + "  It finds no box to blame.\n" }
+  claim if findings.old_verdict is :unfinished { result.contains("UNFINISHED") }
 
+  heading = "Old checker, by the most-mentioned box:\n"
   blamed = box_names(form, findings.old_blame)
   heading + match findings.old_verdict {
+    :blames_nothing => "  It finds no box to blame.\n"
     :works(changes) => repair(form, changes)
     :cannot_work => "  Not a diagnosis: it blames {blamed},\n"
       + "  but no values for just those boxes pass every check.\n"
@@ -36,6 +39,8 @@ fn old_section(form: Form, findings: Findings) -> Text {
 }
 
 fn search_section(form: Form, outcome: Outcome) -> Text {
+  claim if outcome.ending is :unfinished(_) { result.contains("UNFINISHED") }
+
   var text = "Search, for the smallest sets:\n"
   for changes in outcome.repairs { text.add(repair(form, changes)) }
 
