@@ -79,6 +79,55 @@ test "it does so where values are unbounded" (sample: samples.Sample) {
   expect_exactly(form, smallest_sets(form, boxes => solver_can_repair(form, boxes)))
 }
 
+// The wages decide every other box, and nothing bounds them.
+const payslip_rules = """
+  tax_low:    10000 * tax >= 765 * wages - 4999
+  tax_high:   10000 * tax <= 765 * wages + 5000
+  state_low:  10000 * state >= 431 * wages - 4999
+  state_high: 10000 * state <= 431 * wages + 5000
+  withheld:   withheld = tax + state
+  net:        net = wages - withheld
+  """
+
+fn right_payslip(wages: Int) -> [Int; 5] {
+  (tax, state) = ((765 * wages + 5000).floor_div(10_000), (431 * wages + 5000).floor_div(10_000))
+  [wages, tax, state, tax + state, wages - tax - state]
+}
+
+// Compares the entries with each right payslip that could share a figure with them, without the
+// solver. A figure is shared only if the wages are near where its rate would put them.
+fn smallest_payslip_sets(amounts: [Int; 5]) -> List<List<BoxId>> {
+  var sets = Set<List<BoxId>>()
+  for shared, rate in [10_000, 765, 431, 765 + 431, 10_000 - 765 - 431] {
+    middle = amounts[shared] * 10_000 / rate
+    for wages in middle - 30..=middle + 30 {
+      right = right_payslip(wages)
+      sets.add(List.filled_by(5, box => BoxId(box)).filter(box => right[box] != amounts[box]))
+    }
+  }
+
+  least = sets.map(boxes => boxes.size).min()
+  sets.keys().filter(boxes => boxes.size == least).sorted()
+}
+
+test "on a payslip with rates and typos, it finds what working out each payslip finds" {
+  var rng = random.new(3)
+  for _ in 0..150 {
+    var amounts = right_payslip(rng.below(10.pow(rng.between(4, 9))))
+    for _ in 0..rng.between(1, 5) {
+      amounts[rng.below(5)] += rng.between(-9, 9) * 10.pow(rng.below(4))
+    }
+
+    var entries = ""
+    for box, name in ["wages", "tax", "state", "withheld", "net"] {
+      entries.add("{name} = {amounts[box]}\n")
+    }
+
+    form = read_form(payslip_rules, entries)
+    if not form.passes(Map()) { expect_exactly(form, smallest_payslip_sets(amounts)) }
+  }
+}
+
 // One of the first two boxes is wrong, and so is one of the last two.
 fn two_mistakes() -> Form {
   read_form("p: a = b\nq: c = d", "a = 1\nb = 2\nc = 3\nd = 4")

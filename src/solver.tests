@@ -116,3 +116,70 @@ test "an unknown stays as near 0 as its bounds allow" {
 test "running out of steps isn't an answer" {
   expect solve_rows(rows_with_only_fractions(), steps: 50) fails OutOfSteps {}
 }
+
+// A fraction such as 765 in 10,000.
+data Rate { parts: Int, whole: Int }
+
+fn Rate.share_of(self, amount: Int) -> Int { (amount * @parts + @whole / 2) / @whole }
+
+// Says that the unknown `share` is this rate of unknown 0, to the nearest whole number.
+fn Rate.rows(self, share: Int) -> List<Row> {
+  var at_least = Row { factors: [-@parts, 0, 0], constant: @whole / 2 - 1 }
+  var at_most = Row { factors: [@parts, 0, 0], constant: @whole / 2 }
+  at_least.factors[share] = @whole
+  at_most.factors[share] = -@whole
+  [at_least, at_most]
+}
+
+// Fine rates can take millions of steps, so most of these are whole percentages.
+test "with rates and real amounts, it agrees with trying each amount in a range" {
+  set_time_limit(120s)
+  var rng = random.new(2), solved = 0
+  for round in 0..200 {
+    whole = if round % 5 == 0 { 10_000 } else { 100 }
+    first = Rate { parts: rng.between(1, whole / 2), whole }
+    second = Rate { parts: rng.between(1, whole / 2), whole }
+    low = rng.below(10.pow(rng.between(4, 12)))
+    high = low + rng.below(40)
+
+    // The two shares have to add up to a total, which rounding may skip over.
+    near = rng.between(low, high)
+    total = first.share_of(near) + second.share_of(near) + rng.between(-2, 2)
+    rows = first.rows(1) + second.rows(2) + [
+      Row { factors: [1, 0, 0], constant: -low },
+      Row { factors: [-1, 0, 0], constant: high },
+      Row { factors: [0, 1, 1], constant: -total, is_equation: true },
+    ]
+
+    has_solution = any amount in low..=high {
+      first.share_of(amount) + second.share_of(amount) == total
+    }
+
+    answer = solve_rows(rows)
+    expect (answer is :solved(_)) == has_solution
+    if answer is :solved(values) {
+      expect rows.all(row => row.holds(point_of(values)))
+      solved += 1
+    }
+  }
+
+  expect 30 < solved < 170
+}
+
+test "narrow strips around a far-off point are never called a contradiction" {
+  set_time_limit(120s)
+  var rng = random.new(3)
+  for _ in 0..150 {
+    point = [rng.between(-90_000, 900_000), rng.below(10_000_000), rng.below(50_000)]
+    var rows = List<Row>()
+    for _ in 0..3 {
+      factors = [rng.between(-15, 15), rng.between(-15, 15), rng.between(-15, 15)]
+      at_point = factors[0] * point[0] + factors[1] * point[1] + factors[2] * point[2]
+      opposite = [-factors[0], -factors[1], -factors[2]]
+      rows.push(Row { factors, constant: rng.below(6) - at_point })
+      rows.push(Row { factors: opposite, constant: rng.below(6) + at_point })
+    }
+
+    expect solve_rows(rows) is :solved(values) and rows.all(row => row.holds(point_of(values)))
+  }
+}
