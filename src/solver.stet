@@ -4,7 +4,7 @@
 // goes back through the unknowns to give each a value.
 import big { Integer }
 import ./budget { Budget }
-import ./linear { Linear, Multiple, Unknown, Values, floor_div, is_unit }
+import ./linear { Linear, Multiple, Unknown, Values, divides, floor_div, is_unit }
 
 // Says that `sum = 0` if it's an equation, and otherwise that `sum >= 0`. `origins` has the
 // caller's numbers for the conditions that this one follows from.
@@ -77,9 +77,10 @@ fn simplify(edit conditions: List<Condition>, edit budget: Budget) -> List<Size>
     }
 
     if not is_unit(divisor) {
-      constant = condition.sum.constant
-      is_multiple = floor_div(constant, divisor).mul(divisor) == constant
-      if condition.is_equation and not is_multiple { return condition.origins }
+      if condition.is_equation and not divides(divisor, condition.sum.constant) {
+        return condition.origins
+      }
+
       condition.sum = condition.sum.divided_by(divisor)
     }
 
