@@ -22,6 +22,17 @@ pub spec data Point { values: List<Int> }
 
 pub spec fn Point.at(self, unknown: Int) -> Int { @values.get(unknown) else 0 }
 
+pub spec fn Point.moved(self, unknown: Size, distance: Int) -> Point {
+  opaque
+
+  claim every other: Unknown {
+    result.at(other) == @at(other) + if other == unknown { distance } else { 0 }
+  }
+
+  unknowns = range_list(0, max(@values.size, unknown + 1))
+  Point { values: unknowns.map(other => @at(other) + if other == unknown { distance } else { 0 }) }
+}
+
 pub spec fn Multiple.at(self, point: Point) -> Int { @factor.value() * point.at(@unknown) }
 
 pub spec fn total_at(multiples: [Multiple], point: Point) -> Int {
@@ -32,6 +43,14 @@ pub spec fn Linear.at(self, point: Point) -> Int { total_at(@multiples, point) +
 
 pub spec fn mentions(multiples: [Multiple], unknown: Int) -> Bool {
   any multiple in multiples { multiple.unknown == unknown }
+}
+
+pub spec fn Linear.factor(self, unknown: Int) -> Int {
+  if @multiples.first_where(each => each.unknown == unknown) is some(multiple) {
+    multiple.factor.value()
+  } else {
+    0
+  }
 }
 
 pub spec fn is_multiple(number: Int, divisor: Int) -> Bool {
@@ -71,8 +90,11 @@ pub fn Linear.new(take parts: List<Multiple>, take constant: Integer) -> Linear 
 
 // Returns none if the sum doesn't have this unknown.
 pub fn Linear.factor_of(self, unknown: Unknown) -> Integer? {
-  claim if result is some(factor) { @multiples.has(Multiple { unknown, factor }) }
-  claim if result is none { not mentions(@multiples, unknown) }
+  claim if result is some(factor) {
+    factor.value() == @factor(unknown) and factor.value() != 0
+  } else {
+    @factor(unknown) == 0
+  }
 
   multiple = try @multiples.get(@multiples.partition_point(each => each.unknown < unknown))
   if multiple.unknown == unknown { multiple.factor } else { none }
@@ -132,6 +154,18 @@ proof fn totals_scale(plain: [Multiple], scaled: [Multiple], scale: Int) {
 
   if plain.size > 0 {
     totals_scale(plain[..plain.size - 1], scaled[..plain.size - 1], scale)
+  }
+}
+
+// Moving one unknown changes a sum by that unknown's factor times the distance.
+pub proof fn Linear.follows_move(self, point: Point, unknown: Unknown, distance: Int) {
+  spec moved = point.moved(unknown, distance)
+  claim @at(moved) == @at(point) + @factor(unknown) * distance
+
+  if @multiples.find_where(each => each.unknown == unknown) is some(index) {
+    sum_differs_at(@multiples, index, each => each.at(moved), each => each.at(point))
+  } else {
+    sum_same(@multiples, each => each.at(moved), each => each.at(point))
   }
 }
 

@@ -4,7 +4,7 @@
 // goes back through the unknowns to give each a value.
 import big { Integer }
 import ./budget { Budget }
-import ./linear { Linear, Multiple, Unknown, Values, divides, floor_div, is_unit }
+import ./linear { Linear, Multiple, Point, Unknown, Values, divides, floor_div, is_unit }
 
 // Says that `sum = 0` if it's an equation, and otherwise that `sum >= 0`. `origins` has the
 // caller's numbers for the conditions that this one follows from.
@@ -12,6 +12,34 @@ pub data Condition { sum: Linear, is_equation: Bool, origins: List<Size> }
 
 // A contradiction lists the origins of some conditions that can't all hold.
 pub type Answer = solved(Values) | contradiction(List<Size>)
+
+// For claims: values to try, and the origins whose conditions they needn't meet.
+pub spec data Trial { point: Point, waived: List<Int> }
+
+pub spec fn waives(waived: [Int], origins: [Size]) -> Bool {
+  any origin in origins { waived.has(origin) }
+}
+
+pub spec fn Condition.holds_at(self, point: Point) -> Bool {
+  if @is_equation { @sum.at(point) == 0 } else { @sum.at(point) >= 0 }
+}
+
+pub spec fn Trial.meets(self, condition: Condition) -> Bool {
+  waives(@waived, condition.origins) or condition.holds_at(@point)
+}
+
+pub spec fn Trial.meets_all(self, conditions: [Condition]) -> Bool {
+  every condition in conditions { @meets(condition) }
+}
+
+spec fn all_hold_at(conditions: [Condition], point: Point) -> Bool {
+  every condition in conditions { condition.holds_at(point) }
+}
+
+// Some values meet the conditions, with the same origins waived.
+spec fn Trial.can_meet(self, conditions: [Condition]) -> Bool {
+  any other: Trial { other.waived == @waived and other.meets_all(conditions) }
+}
 
 // How an unknown was removed, which says how to get its value back.
 type Removal =
@@ -22,14 +50,32 @@ type Removal =
 data Bounds { unknown: Unknown, lower: List<Bound>, upper: List<Bound> }
 
 // `factor` is the size of the unknown's factor in the condition, without its sign.
-data Bound { factor: Integer, condition: Condition }
+type Bound { factor: Integer, condition: Condition }
+  claim @factor.value() >= 1
+
+spec fn Bounds.are_met(self, trial: Trial) -> Bool {
+  (every bound in @lower { trial.meets(bound.condition) })
+    and every bound in @upper { trial.meets(bound.condition) }
+}
 
 // Where an unknown has a choice of values, it gets one that's near 0.
 pub fn solve(take conditions: List<Condition>, edit budget: Budget) -> Answer {
   claim if succeeds { Budget.spend never failed }
 
+  // A contradiction is real. No whole numbers meet the conditions unless one of its origins is
+  // waived.
+  claim if succeeds and result is :contradiction(origins) {
+    every trial: Trial {
+      if trial.meets_all(conditions) { waives(trial.waived, origins) }
+    }
+  }
+
   var removals = List<Removal>()
   loop {
+    invariant every trial: Trial {
+      if trial.meets_all(old conditions) { trial.can_meet(conditions) }
+    }
+
     if simplify(edit conditions, edit budget) is some(origins) { return :contradiction(origins) }
     if conditions.is_empty() { return :solved(restore(removals, Map())) }
     if smallest_equation_factor(conditions) is some((equation, pivot)) {
@@ -65,23 +111,29 @@ fn restore(removals: [Removal], take values: Values) -> Values {
 // Divides each condition by its common factor, and drops those that add nothing. If one can't hold,
 // it returns that one's origins.
 fn simplify(edit conditions: List<Condition>, edit budget: Budget) -> List<Size>? {
+  claim every trial: Trial {
+    if succeeds and trial.meets_all(old conditions) {
+      if result is some(origins) {
+        waives(trial.waived, origins)
+      } else {
+        trial.meets_all(conditions)
+      }
+    }
+  }
+
   var equations = List<Condition>(), tightest = Map<List<Multiple>, Condition>()
   for given in take replace(edit conditions, []) {
-    budget.spend(given.weight())
-    var condition = given
-    divisor = condition.sum.common_factor()
-    if divisor.is_zero() {
-      sign = condition.sum.constant.sign()
-      if sign < 0 or (condition.is_equation and sign > 0) { return condition.origins }
-      continue
+    invariant every trial: Trial {
+      if trial.meets_all(old conditions) {
+        trial.meets_all(equations) and every _, kept in tightest { trial.meets(kept) }
+      }
     }
 
-    if not is_unit(divisor) {
-      if condition.is_equation and not divides(divisor, condition.sum.constant) {
-        return condition.origins
-      }
-
-      condition.sum = condition.sum.divided_by(divisor)
+    budget.spend(given.weight())
+    condition = match reduce(given) {
+      :always_holds => continue
+      :never_holds(origins) => return origins
+      :reduced(reduced) => reduced
     }
 
     if condition.is_equation {
@@ -97,6 +149,43 @@ fn simplify(edit conditions: List<Condition>, edit budget: Budget) -> List<Size>
   none
 }
 
+type Reduction = always_holds | never_holds(List<Size>) | reduced(Condition)
+
+// Divides a condition by its common factor.
+fn reduce(take condition: Condition) -> Reduction {
+  claim if result is :never_holds(origins) {
+    origins == condition.origins and every point: Point { not condition.holds_at(point) }
+  }
+
+  claim if result is :reduced(reduced) {
+    reduced.origins == condition.origins and every point: Point {
+      if condition.holds_at(point) { reduced.holds_at(point) }
+    }
+  }
+
+  divisor = condition.sum.common_factor()
+  if divisor.is_zero() {
+    prove condition.sum.multiples.is_empty()
+    sign = condition.sum.constant.sign()
+    can_hold = sign == 0 or (sign > 0 and not condition.is_equation)
+    return if can_hold { :always_holds } else { :never_holds(condition.origins) }
+  }
+
+  if is_unit(divisor) { return :reduced(condition) }
+
+  sum = condition.sum.divided_by(divisor)
+  spec remainder = condition.sum.constant.value().floor_mod(divisor.value())
+  prove every point: Point {
+    condition.sum.at(point) == sum.at(point) * divisor.value() + remainder
+  }
+
+  if condition.is_equation and not divides(divisor, condition.sum.constant) {
+    return :never_holds(condition.origins)
+  }
+
+  :reduced(Condition { ..condition, sum })
+}
+
 fn Condition.weight(self) -> Int { @sum.weight() + @origins.size }
 
 // Compares two inequalities that differ only in their constants.
@@ -105,6 +194,10 @@ fn Condition.implies(self, other: Condition) -> Bool {
 }
 
 fn union(take origins: List<Size>, more: [Size]) -> List<Size> {
+  claim every trial: Trial {
+    waives(trial.waived, result) == (waives(trial.waived, origins) or waives(trial.waived, more))
+  }
+
   origins.extend(more)
   origins.sort()
   origins.dedup()
@@ -112,6 +205,8 @@ fn union(take origins: List<Size>, more: [Size]) -> List<Size> {
 }
 
 fn smallest_equation_factor(conditions: [Condition]) -> (Condition, Multiple)? {
+  claim if result is some((equation, _)) { equation.is_equation and conditions.has(equation) }
+
   var best: (Size, Multiple)? = none
   for index, condition in conditions {
     if not condition.is_equation { continue }
@@ -138,16 +233,64 @@ fn shift_unknown(
   pivot: Multiple,
   edit budget: Budget,
 ) -> Removal {
+  proved require equation.is_equation and conditions.has(equation)
+  claim every trial: Trial {
+    if succeeds and trial.meets_all(old conditions) { trial.can_meet(conditions) }
+  }
+
   whole = if is_unit(pivot.factor) { equation.sum } else { equation.sum.without(pivot.unknown) }
   shift = whole.divided_by(pivot.factor).times(Integer.from_int(-1))
-  for edit condition in conditions {
+  for done, edit condition in conditions {
+    invariant every i in 0..done {
+      is_shifted((old conditions)[i], conditions[i], pivot.unknown, shift, equation)
+    }
+
     factor = condition.sum.factor_of(pivot.unknown) else continue
     budget.spend(equation.weight())
     condition.sum = condition.sum.plus(shift.times(factor))
     condition.origins = union(condition.origins, equation.origins)
   }
 
+  prove every trial: Trial {
+    if trial.meets_all(old conditions) { trial.can_meet(conditions) }
+  } by {
+    if is_unit(pivot.factor) {
+      prove whole.has_common_factor(pivot.factor.value())
+      prove if equation.holds_at(trial.point) { shift.at(trial.point) == 0 }
+      prove trial.meets_all(conditions)
+    } else {
+      distance = -shift.at(trial.point)
+      other = Trial { ..trial, point: trial.point.moved(pivot.unknown, distance) }
+      shift.follows_move(trial.point, pivot.unknown, distance)
+      prove every i in 0..conditions.size { other.meets(conditions[i]) } by {
+        (old conditions)[i].sum.follows_move(trial.point, pivot.unknown, distance)
+      }
+
+      prove other.meets_all(conditions)
+    }
+  }
+
   :shifted(pivot.unknown, shift)
+}
+
+// `after` is `before` with the shift added to the unknown, by way of this equation.
+spec fn is_shifted(
+  before: Condition,
+  after: Condition,
+  unknown: Unknown,
+  shift: Linear,
+  equation: Condition,
+) -> Bool {
+  factor = before.sum.factor(unknown)
+  after.is_equation == before.is_equation
+    and (every point: Point {
+      after.sum.at(point) == before.sum.at(point) + shift.at(point) * factor
+    })
+    and every trial: Trial {
+      waives(trial.waived, after.origins)
+        == (waives(trial.waived, before.origins)
+          or (factor != 0 and waives(trial.waived, equation.origins)))
+    }
 }
 
 // How many bounds an unknown has on one side, and whether any has a factor above 1.
@@ -176,6 +319,10 @@ fn easiest_unknown(inequalities: [Condition]) -> Unknown {
 
 // Moves the inequalities that have this unknown out of the list.
 fn take_bounds(edit inequalities: List<Condition>, unknown: Unknown) -> Bounds {
+  claim every trial: Trial {
+    if trial.meets_all(old inequalities) { trial.meets_all(inequalities) and result.are_met(trial) }
+  }
+
   var bounds = Bounds { unknown, lower: [], upper: [] }
   for condition in take replace(edit inequalities, []) {
     if condition.sum.factor_of(unknown) is some(factor) {
@@ -199,22 +346,60 @@ fn Bounds.is_exact(self) -> Bool {
 }
 
 fn Bounds.shadow(self, kind: Shadow, edit budget: Budget) -> List<Condition> {
+  claim every trial: Trial {
+    if succeeds and kind is :real and @are_met(trial) { trial.meets_all(result) }
+  }
+
+  claim every point: Point {
+    if succeeds and @leave_room(point) and kind is :dark { all_hold_at(result, point) }
+  }
+
   var shadow = List<Condition>()
   for lower in @lower {
     for upper in @upper {
       budget.spend(lower.condition.weight() + upper.condition.weight())
-      room = lower.condition.sum.times(upper.factor).plus(upper.condition.sum.times(lower.factor))
-      sum = match kind {
-        :real => room
-        :dark => room.minus_constant(lower.factor.sub_int(1).mul(upper.factor.sub_int(1)))
-      }
-
-      origins = union(lower.condition.origins, upper.condition.origins)
-      shadow.push(Condition { sum, is_equation: false, origins })
+      shadow.push(combine(lower, upper, kind))
     }
   }
 
   shadow
+}
+
+// Adds multiples of two bounds, so that their unknown cancels out.
+fn combine(lower: Bound, upper: Bound, kind: Shadow) -> Condition {
+  claim every trial: Trial {
+    if kind is :real and trial.meets(lower.condition) and trial.meets(upper.condition) {
+      trial.meets(result)
+    }
+  }
+
+  claim every point: Point {
+    if kind is :dark { result.holds_at(point) == leave_room(lower, upper, point) }
+  }
+
+  room = lower.condition.sum.times(upper.factor).plus(upper.condition.sum.times(lower.factor))
+  sum = match kind {
+    :real => room
+    :dark => room.minus_constant(lower.factor.sub_int(1).mul(upper.factor.sub_int(1)))
+  }
+
+  Condition {
+    sum,
+    is_equation: false,
+    origins: union(lower.condition.origins, upper.condition.origins),
+  }
+}
+
+// The point is in these two bounds' dark shadow.
+spec fn leave_room(lower: Bound, upper: Bound, point: Point) -> Bool {
+  (a, b) = (lower.factor.value(), upper.factor.value())
+  lower.condition.sum.at(point) * b + upper.condition.sum.at(point) * a >= (a - 1) * (b - 1)
+}
+
+spec fn Bounds.leave_room(self, point: Point) -> Bool {
+  every lower in @lower {
+    every upper in @upper { leave_room(lower, upper, point) }
+  }
 }
 
 // The other unknowns' values have to leave room for a whole number.
@@ -241,33 +426,132 @@ fn Bound.slack(self, unknown: Unknown, values: Values) -> Integer {
 // Solves `others` together with `bounds`, when the two shadows differ.
 fn solve_inexact(others: List<Condition>, bounds: Bounds, edit budget: Budget) -> Answer {
   claim if succeeds { Budget.spend never failed }
+  claim every trial: Trial {
+    if succeeds
+        and result is :contradiction(origins)
+        and trial.meets_all(others)
+        and bounds.are_met(trial) {
+      waives(trial.waived, origins)
+    }
+  }
 
-  if solve(others + bounds.shadow(:dark, edit budget), edit budget) is :solved(values) {
+  if find_values(others + bounds.shadow(:dark, edit budget), edit budget) is some(values) {
     return :solved(restore([:bounded(bounds)], values))
   }
 
   real = solve(others + bounds.shadow(:real, edit budget), edit budget)
   if real is :contradiction(_) { return real }
 
-  // A solution outside the dark shadow lies close to one of the lower bounds. So try each distance
-  // from each of those, as an equation.
+  // A solution outside the dark shadow lies close to one of the lower bounds.
   conditions = others + (bounds.lower + bounds.upper).map(bound => bound.condition)
-  var largest = Integer.from_int(1)
-  for upper in bounds.upper {
-    if upper.factor.compare(largest) > 0 { largest = upper.factor }
-  }
+  largest = largest_factor(bounds.upper)
+  for done, lower in bounds.lower {
+    invariant every point: Point {
+      if all_hold_at(conditions, point) {
+        every tried in bounds.lower[..done] { is_far_from(tried, largest.value(), point) }
+      }
+    }
 
-  for lower in bounds.lower {
-    farthest = floor_div(lower.factor.mul(largest).sub(lower.factor).sub(largest), largest)
-    var distance = Integer.from_int(0)
-    while distance.compare(farthest) <= 0 {
-      sum = lower.condition.sum.minus_constant(distance)
-      guess = Condition { ..lower.condition, sum, is_equation: true }
-      answer = solve(conditions + [guess], edit budget)
-      if answer is :solved(_) { return answer }
-      distance = distance.add_int(1)
+    if find_values_near(conditions, lower, largest, edit budget) is some(values) {
+      return :solved(values)
     }
   }
 
-  :contradiction(union([], conditions.flat_map(condition => condition.origins)))
+  origins = union([], conditions.flat_map(condition => condition.origins))
+  prove every trial: Trial {
+    if trial.meets_all(others) and bounds.are_met(trial) { waives(trial.waived, origins) }
+  } by {
+    prove trial.meets_all(conditions)
+    prove every condition in conditions { not waives(trial.waived, condition.origins) }
+    prove all_hold_at(conditions, trial.point)
+    prove every upper in bounds.upper { upper.condition.holds_at(trial.point) }
+    prove every lower in bounds.lower {
+      every upper in bounds.upper { leave_room(lower, upper, trial.point) }
+    } by {
+      far_leaves_room(lower, upper, largest.value(), trial.point)
+    }
+
+    prove bounds.leave_room(trial.point)
+    prove all_hold_at(others, trial.point)
+  }
+
+  :contradiction(origins)
+}
+
+// Solves conditions whose origins don't matter.
+fn find_values(take conditions: List<Condition>, edit budget: Budget) -> Values? {
+  claim if succeeds { Budget.spend never failed }
+  claim if succeeds and result is none {
+    every point: Point { not all_hold_at(conditions, point) }
+  }
+
+  spec given = conditions
+  :solved(values) = solve(conditions, edit budget) else {
+    prove every point: Point { not all_hold_at(given, point) } by {
+      prove not Trial { point, waived: [] }.meets_all(given)
+    }
+
+    return none
+  }
+
+  values
+}
+
+fn largest_factor(bounds: [Bound]) -> Integer {
+  claim result.value() >= 1 and every bound in bounds { bound.factor.value() <= result.value() }
+
+  var largest = Integer.from_int(1)
+  for bound in bounds {
+    if bound.factor.compare(largest) > 0 { largest = bound.factor }
+  }
+
+  largest
+}
+
+// Tries each small distance from a lower bound, as an equation. `largest` is the largest factor of
+// an upper bound.
+fn find_values_near(
+  conditions: List<Condition>,
+  lower: Bound,
+  largest: Integer,
+  edit budget: Budget,
+) -> Values? {
+  proved require largest.value() >= 1
+  claim if succeeds { Budget.spend never failed }
+  claim every point: Point {
+    if succeeds
+        and result is none
+        and all_hold_at(conditions, point)
+        and lower.condition.holds_at(point) {
+      is_far_from(lower, largest.value(), point)
+    }
+  }
+
+  farthest = floor_div(lower.factor.mul(largest).sub(lower.factor).sub(largest), largest)
+  var distance = Integer.from_int(0)
+  while distance.compare(farthest) <= 0 {
+    invariant every point: Point {
+      if all_hold_at(conditions, point) and lower.condition.holds_at(point) {
+        lower.condition.sum.at(point) >= distance.value()
+      }
+    }
+
+    sum = lower.condition.sum.minus_constant(distance)
+    guess = Condition { ..lower.condition, sum, is_equation: true }
+    if find_values(conditions + [guess], edit budget) is some(values) { return values }
+    distance = distance.add_int(1)
+  }
+
+  none
+}
+
+spec fn is_far_from(lower: Bound, largest: Int, point: Point) -> Bool {
+  lower.condition.sum.at(point) * largest
+    > lower.factor.value() * largest - lower.factor.value() - largest
+}
+
+proof fn far_leaves_room(lower: Bound, upper: Bound, largest: Int, point: Point) {
+  require is_far_from(lower, largest, point)
+  require upper.factor.value() <= largest and upper.condition.holds_at(point)
+  claim leave_room(lower, upper, point)
 }
