@@ -1,7 +1,7 @@
 // Gets both diagnoses of a form. Neither the search nor the old module is trusted: every set of
 // values is checked here, and by the old checker, before it's handed on.
 import ./budget { Budget }
-import ./forms { BoxId, Changes, Form, all_hold, may_blame }
+import ./forms { BoxId, Changes, Form, all_hold, changes_just, is_sound, may_blame }
 import ./old_checker { Fault, OldChecker, values_after }
 import ./repair { Repairer }
 import ./search { Limits, Outcome }
@@ -11,9 +11,19 @@ pub type OldVerdict = blames_nothing | works(Changes) | cannot_work | unfinished
 
 pub data Findings { old_blame: List<BoxId>, old_verdict: OldVerdict, outcome: Outcome }
 
-// The form passes when just these boxes change, and none of them is verified.
-spec fn is_sound(form: Form, changes: Changes) -> Bool {
-  all_hold(form, changes) and every box, _ in changes { may_blame(form, box) }
+// The old blame's values are for just the boxes that it blamed, and if it's said to have none, no
+// values for those boxes make the form pass.
+spec fn is_true(verdict: OldVerdict, form: Form, blamed: [BoxId]) -> Bool {
+  match verdict {
+    :blames_nothing => blamed.is_empty()
+    :works(changes) => changes_just(changes, blamed)
+    :cannot_work => every changes: Changes {
+      if is_sound(form, changes) {
+        any box, _ in changes { not blamed.has(box) }
+      }
+    }
+    :unfinished => true
+  }
 }
 
 // One of the two searches stopped at a limit.
@@ -28,6 +38,10 @@ pub fn diagnose(form: Form, limits: Limits) -> Findings? {
     every changes in findings.outcome.repairs { is_sound(form, changes) }
       and every box in findings.old_blame { may_blame(form, box) }
       and if findings.old_verdict is :works(changes) { is_sound(form, changes) }
+  }
+
+  claim if succeeds and result is some(findings) {
+    is_true(findings.old_verdict, form, findings.old_blame)
   }
 
   // The old checker accepted each set of values.
@@ -55,6 +69,7 @@ pub fn diagnose(form: Form, limits: Limits) -> Findings? {
 
 // This has its own steps, so that a poor blame can't use up the search's.
 fn judge_blame(repairer: Repairer, boxes: [BoxId], limits: Limits) -> OldVerdict {
+  claim is_true(result, repairer.form, boxes)
   claim if result is not :unfinished { Budget.spend never failed }
 
   if boxes.is_empty() { return :blames_nothing }

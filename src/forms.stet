@@ -29,11 +29,11 @@ pub spec fn amount_after(form: Form, changes: Changes, box: BoxId) -> Int {
   if form.entries.get(box) is some(entry) { entry.amount } else { 0 }
 }
 
-spec fn exact_term(form: Form, changes: Changes, term: Term) -> Int {
+pub spec fn exact_term(form: Form, changes: Changes, term: Term) -> Int {
   if term.box is some(box) { amount_after(form, changes, box) * term.factor } else { term.factor }
 }
 
-spec fn exact_total(form: Form, changes: Changes, terms: [Term]) -> Int {
+pub spec fn exact_total(form: Form, changes: Changes, terms: [Term]) -> Int {
   terms.sum(term => exact_term(form, changes, term))
 }
 
@@ -54,6 +54,20 @@ pub spec fn all_hold(form: Form, changes: Changes) -> Bool {
 
 pub spec fn may_blame(form: Form, box: BoxId) -> Bool {
   box < form.entries.size and not form.entries[box].is_verified
+}
+
+pub spec fn spares_verified(form: Form, changes: Changes) -> Bool {
+  every box, _ in changes { may_blame(form, box) }
+}
+
+// The form passes when just these boxes change, and none of them is verified.
+pub spec fn is_sound(form: Form, changes: Changes) -> Bool {
+  all_hold(form, changes) and spares_verified(form, changes)
+}
+
+// There's a value for each of these boxes, and for no other.
+pub spec fn changes_just(changes: Changes, boxes: [BoxId]) -> Bool {
+  every box: BoxId { changes.has(box) == boxes.has(box) }
 }
 
 pub fn Form.amount(self, changes: Changes, box: BoxId) -> Integer {
