@@ -44,6 +44,9 @@ pub fn diagnose(form: Form, limits: Limits) -> Findings? {
     is_true(findings.old_verdict, form, findings.old_blame)
   }
 
+  // All that the search says of the form is true.
+  claim if succeeds and result is some(findings) { findings.outcome.is_true(form) }
+
   // The old checker accepted each set of values.
   claim if succeeds and result is some(findings) {
     every changes in findings.outcome.repairs { confirm(form, changes) returned _ }

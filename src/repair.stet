@@ -26,6 +26,25 @@ pub type Repairer {
   }
   claim every id in @failed_checks { is_failed(@form, Map(), id) }
 
+// A check that fails can't pass until one of its boxes changes.
+pub proof fn Repairer.failure_blocks(self, id: CheckId) {
+  require @failed_checks.has(id)
+  claim @is_blocked([], [id])
+
+  sum = @conditions[id].sum
+  prove every changes: Changes {
+    if spares_verified(@form, changes) { @fails_or_strays(changes, id, []) }
+  } by {
+    (before, after) = (moves(@form, Map()), moves(@form, changes))
+    prove every each in sum.multiples {
+      after.at(each.unknown) == 0 and before.at(each.unknown) == 0
+    }
+
+    sum_same(sum.multiples, each => each.at(before), each => each.at(after))
+    prove not @conditions[id].holds_at(before)
+  }
+}
+
 pub spec fn is_failed(form: Form, changes: Changes, id: Int) -> Bool {
   form.checks.get(id) is some(check) and not holds(form, changes, check)
 }
