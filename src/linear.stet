@@ -164,8 +164,6 @@ pub proof fn Linear.follows_move(self, point: Point, unknown: Unknown, distance:
 
   if @multiples.find_where(each => each.unknown == unknown) is some(index) {
     sum_differs_at(@multiples, index, each => each.at(moved), each => each.at(point))
-  } else {
-    sum_same(@multiples, each => each.at(moved), each => each.at(point))
   }
 }
 

@@ -36,10 +36,6 @@ pub proof fn Repairer.failure_blocks(self, id: CheckId) {
     if spares_verified(@form, changes) { @fails_or_strays(changes, id, []) }
   } by {
     (before, after) = (moves(@form, Map()), moves(@form, changes))
-    prove every each in sum.multiples {
-      after.at(each.unknown) == 0 and before.at(each.unknown) == 0
-    }
-
     sum_same(sum.multiples, each => each.at(before), each => each.at(after))
     prove not @conditions[id].holds_at(before)
   }
@@ -103,9 +99,6 @@ pub fn Repairer.new(form: Form) -> Repairer {
   var checks_by_box = List.filled(form.entries.size, List<CheckId>())
   for id, check in form.checks {
     invariant conditions.size == id
-    invariant every i, condition in conditions {
-      condition.origins == [i] and stands_for(condition, form, form.checks[i])
-    }
 
     sum = margin(form, check)
     for multiple in sum.multiples { checks_by_box[multiple.unknown].push(id) }

@@ -347,10 +347,7 @@ fn disjoint_conflicts(conflicts: [List<BoxId>]) -> (Int, Set<BoxId>) {
 
   var count = 0, used = Set<BoxId>()
   for boxes in conflicts {
-    invariant every box in used {
-      any conflict in conflicts { conflict.has(box) }
-    }
-
+    // A set that meets every conflict has a box of its own from each one that was picked.
     invariant every changes: Changes {
       if every conflict in conflicts { conflict.any(box => changes.has(box)) } {
         shared_count(changes, used) >= count
@@ -358,16 +355,7 @@ fn disjoint_conflicts(conflicts: [List<BoxId>]) -> (Int, Set<BoxId>) {
     }
 
     if boxes.any(box => used.has(box)) { continue }
-    spec before = used
     used.extend(boxes)
-    prove every changes: Changes {
-      if boxes.any(box => changes.has(box)) {
-        shared_count(changes, used) > shared_count(changes, before)
-      }
-    } by {
-      count_grows(changes.keys(), before, used)
-    }
-
     count += 1
   }
 

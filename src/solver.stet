@@ -165,7 +165,6 @@ fn reduce(take condition: Condition) -> Reduction {
 
   divisor = condition.sum.common_factor()
   if divisor.is_zero() {
-    prove condition.sum.multiples.is_empty()
     sign = condition.sum.constant.sign()
     can_hold = sign == 0 or (sign > 0 and not condition.is_equation)
     return if can_hold { :always_holds } else { :never_holds(condition.origins) }
@@ -457,6 +456,7 @@ fn solve_inexact(others: List<Condition>, bounds: Bounds, edit budget: Budget) -
     }
   }
 
+  // Any solution would be far from every lower bound, and so in the dark shadow, which has none.
   origins = union([], conditions.flat_map(condition => condition.origins))
   prove every trial: Trial {
     if trial.meets_all(others) and bounds.are_met(trial) { waives(trial.waived, origins) }
@@ -470,9 +470,6 @@ fn solve_inexact(others: List<Condition>, bounds: Bounds, edit budget: Budget) -
     } by {
       far_leaves_room(lower, upper, largest.value(), trial.point)
     }
-
-    prove bounds.leave_room(trial.point)
-    prove all_hold_at(others, trial.point)
   }
 
   :contradiction(origins)

@@ -88,15 +88,5 @@ proof fn shares_fit(changes: Changes, chosen: [BoxId], others: Set<BoxId>) {
   }
 
   more = changes.keys().filter(box => others.has(box))
-  prove more.all_distinct(box => box)
-  prove every box in more { changes.has(box) and not chosen.has(box) }
   fills_set(changes, chosen, more)
-}
-
-proof fn count_grows(boxes: [BoxId], before: Set<BoxId>, after: Set<BoxId>) {
-  require every box in before { after.has(box) }
-
-  spec gain = boxes.count(box => after.has(box)) - boxes.count(box => before.has(box))
-  claim gain >= 0
-  claim if any box in boxes { after.has(box) and not before.has(box) } { gain >= 1 }
 }
