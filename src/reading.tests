@@ -69,3 +69,54 @@ test "damaged rules don't crash or hang the reader" (position: u16, new_byte: u8
     read_form(rules.utf8_lossy(), "a = 1\nb = 2").checks.size catch _ { 0 }
   })
 }
+
+// Some of these look like a keyword, or like each other.
+const names: List<Text> = ["a", "A", "a_1", "verified"]
+
+type NamedBox = Size where it < 4
+data WrittenTerm { factor: Int, box: NamedBox? }
+type WrittenSum = List<WrittenTerm> where it.size >= 1
+
+fn written(sum: WrittenSum, gap: Str) -> Text {
+  var text = ""
+  for index, term in sum {
+    sign = if term.factor < 0 { "-" } else if index > 0 { "+" } else { "" }
+    size = i128(term.factor).abs()
+    text.add("{gap}{sign}{gap}")
+    text.add(match term.box {
+      none => "{size}"
+      some(box) if size == 1 => names[box]
+      some(box) => "{size}{gap}*{gap}{names[box]}"
+    })
+  }
+
+  text
+}
+
+fn terms_of(sum: WrittenSum) -> List<Term> {
+  sum.map(term => Term { factor: term.factor, box: term.box.map(box => BoxId(box)) })
+}
+
+// The proofs start from the form as it was read, so they can't see a mistake in reading it.
+test "any form reads back as it was written" (
+  boxes: [(Int, Bool); 4],
+  sums: List<(WrittenSum, WrittenSum)>,
+) {
+  gap = each("", " \t")
+  var form_text = "", entries = List<Entry>()
+  for box, (amount, is_verified) in boxes {
+    form_text.add("{names[box]}{gap}={gap}{amount}{if is_verified { " verified" } else { "" }}")
+    form_text.add("{gap}# verified\n")
+    entries.push(Entry { name: names[box], amount, is_verified })
+  }
+
+  relations = [("=", Relation.equal), ("<=", Relation.at_most), (">=", Relation.at_least)]
+  var rules_text = "", checks = List<Check>()
+  for index, (left, right) in sums {
+    (symbol, relation) = relations[index % 3]
+    rules_text.add("c{index}{gap}:{written(left, gap)}{gap}{symbol}{written(right, gap)}\n")
+    checks.push(Check { name: "c{index}", left: terms_of(left), relation, right: terms_of(right) })
+  }
+
+  expect read_form(rules_text, form_text) == Form { entries, checks, rules_text }
+}
