@@ -33,7 +33,7 @@
 - The old module passes over verified boxes, and breaks a tie by the form's order. If it blames a box
   that needn't change, that box's example is marked "as entered".
 - The search for the old blame's values gets its own `--max-steps`, and the other limits don't apply
-  to it.
+  to it. If the old module blames no box, there's no such search, so it's never unfinished.
 - The old module itself has no limit on time. Its blaming is quadratic in the number of failed checks.
 - If no change to unverified boxes can work, the report names some checks that can't all pass. They
   may not be the fewest that can't.

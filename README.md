@@ -61,20 +61,41 @@ known so far.
 
 ## How sure it is
 
-**Proved,** of the form as it was read and the findings before they're worded:
+**Proved,** for every form, and for whole numbers of any size:
 - A form that passes every check gets no diagnosis, and one that fails any is never called passing.
-- Whether a check passes is worked out exactly, however large the sums.
-- If the search for the smallest sets runs out of steps, it's marked unfinished.
+  Whether a check passes is worked out exactly.
+- No set that's smaller than the search's can make the form pass, even if the search is unfinished.
+  Its sets all have the size that it gives, and none is listed twice.
+- A complete list misses no set of that size. So a search that stopped short, at any limit, is never
+  called complete.
+- If there's no diagnosis, then one of the named checks fails whatever the unverified boxes hold.
+- If the search stops at `--max-boxes`, no set of up to that many boxes works. If it stops at
+  `--max-sets`, it has listed that many, and another set of the same size works.
+- The search never blames a verified box.
+- The old blame's values are for exactly the boxes that it blamed. If it's "not a diagnosis", no
+  values for just those boxes pass.
+- If either search runs out of steps, it's marked unfinished. The report then has the word
+  `UNFINISHED`, and once that's printed the exit code is 3. Any other report exits with 0 if the form
+  passes, and 1 if it fails.
 
-**Checked on every run,** with a proof that no findings can skip the checks:
-- With just a diagnosis's boxes changed to its example values, the form passes every check.
+**Where the proofs stop.** They start from the form and the limits as they were read. All but the last
+end at the findings, before those are worded. They're about runs that give a report, so they don't say
+that the search will get anywhere within its steps, or that the program won't crash. Two rates as fine
+as 765 in 10,000 on the same box can use up the default steps.
+
+**Checked on every run,** with a proof that no findings can skip the checks. If one fails, there's no
+report.
+- With just a diagnosis's boxes changed to its example values, the form passes every check. The
+  solver's "can't pass" is proved, but the values that it finds are only checked.
 - The old checker, which reads the rules for itself, accepts those values too.
-- No verified box is blamed, by the search or by the old checker.
+- The old checker blames no verified box.
+- Each common factor that the solver gets from the library's gcd divides the numbers that it came from.
 
 **Only tested:**
-- That the sets are the smallest, that a complete list misses none, and that "there is no diagnosis"
-  and "not a diagnosis" are true. The search is compared with trying every subset and every value on
-  small forms.
-- That a search which stops at `--max-boxes` or `--max-sets` is marked unfinished, and so is one for
-  the old blame's values that runs out of steps.
-- Reading the files, wording the report, the exit codes and the Python itself.
+- Reading the files and the options. Generated forms and rules read back as they were written.
+- The report's words and numbers. For 600 drawn forms and limits, a test reads the printed report,
+  puts its values into the form for the old checker, and checks each thing that it says.
+- That the search finishes, and finds values when there are some. It's compared with trying every
+  value on small forms, and with plain arithmetic on payslips that have rates and real amounts.
+- That example values are near their entries, and that ties are in the form's order.
+- Exit codes 2 and 4, and the Python itself.
