@@ -195,3 +195,10 @@ test "bad input is refused, with its file and line" with scenarios {
   expect run_on(rules, form, arguments)
     == CommandResult { exit_code: 2, stderr: "which-box: {message}\n" }
 }
+
+test "a rules file whose lines end in CR isn't taken for one long comment" with scenarios {
+  expect run_on("# Rules\rc: a = 1\r", "a = 2") == CommandResult {
+    exit_code: 2,
+    stderr: "which-box: rules:1: a line has to end with LF or CR LF, not U+000D\n",
+  }
+}
