@@ -120,3 +120,38 @@ test "any form reads back as it was written" (
 
   expect read_form(rules_text, form_text) == Form { entries, checks, rules_text }
 }
+
+// All that Unicode calls the end of a line.
+const line_breaks: List<Text> = [
+  "\n",
+  "\r\n",
+  "\r",
+  "\u{b}",
+  "\u{c}",
+  "\u{85}",
+  "\u{2028}",
+  "\u{2029}",
+]
+
+type LineBreak = Size where it < 8
+data WrittenLine { has_item: Bool, has_comment: Bool, ending: LineBreak }
+
+test "however its lines end, a file is read whole or refused" (lines: List<WrittenLine>) {
+  source = each(Source.all)
+  var text = ""
+  for index, line in lines {
+    if line.has_item {
+      text.add(if source is :rules { "c{index}: 1 = 2" } else { "b{index} = 1" })
+    }
+
+    if line.has_comment { text.add("# why") }
+    text.add(line_breaks[line.ending])
+  }
+
+  form = (if source is :rules { read_form(text, "") } else { read_form("", text) }) catch _ {
+    expect lines.any(line => not line_breaks[line.ending].ends_with("\n"))
+    return
+  }
+
+  expect form.checks.size + form.entries.size == lines.count(line => line.has_item)
+}
