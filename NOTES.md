@@ -21,6 +21,8 @@
 6. A search that stopped early is labeled as unfinished.
 
 ## Other rules
+- A line ends with LF or CR LF, as it does for the old module. A comment that runs on past any other
+  kind of line break, such as CR alone, is refused.
 - A name starts with an ASCII letter, and goes on with letters, digits and underscores. Case matters.
 - A number in a file is plain digits, with no commas or cents, and has to fit in 64 bits. Sums and
   example values can be of any size.

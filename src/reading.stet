@@ -33,12 +33,30 @@ pub fn read_form(rules_text: Str, form_text: Str) -> Form {
 
 fn for_each_item(source: Source, text: Str, read_item: fn(edit Scanner) fails scan.ParseError) {
   for index, line in text.lines() {
-    (item, _) = line.cut('#')
+    (item, comment) = line.cut('#')
+    if inner_line_break(comment else "") is some(c) {
+      message = "a line has to end with LF or CR LF, not {code_point(c)}"
+      fail Mistake { source, line: index + 1, message }
+    }
+
     if item.is_blank() { continue }
     var input = scan.new(item)
     read_item(edit input) catch e { fail Mistake { source, line: index + 1, message: e.message } }
   }
 }
+
+// An editor may show what follows one of these as a line of its own, but a comment would hide it.
+fn inner_line_break(comment: Str) -> Char? {
+  var line_break: Char? = none
+  for c in comment.chars {
+    if line_break is not none and not c.is_space() { return line_break }
+    if c is '\r' | '\u{b}' | '\u{c}' | '\u{85}' | '\u{2028}' | '\u{2029}' { line_break = c }
+  }
+
+  none
+}
+
+fn code_point(c: Char) -> Text { "U+{Int(c).hex(4).upper_ascii()}" }
 
 fn read_entry(edit input: Scanner) -> Entry {
   name = read_name(edit input, "the name of a box")

@@ -155,3 +155,7 @@ test "however its lines end, a file is read whole or refused" (lines: List<Writt
 
   expect form.checks.size + form.entries.size == lines.count(line => line.has_item)
 }
+
+test "a stray line break that hides nothing is allowed" {
+  expect read_form("c: a = 1 # why\r\r\n# the end\r", "a = 1").checks.size == 1
+}
