@@ -202,3 +202,11 @@ test "a rules file whose lines end in CR isn't taken for one long comment" with 
     stderr: "which-box: rules:1: a line has to end with LF or CR LF, not U+000D\n",
   }
 }
+
+test "a byte-order mark from joining two rules files is refused with its line" with scenarios {
+  second = each("# More rules\nd: a = 1\n", "d: a = 1\n")
+  expect run_on("\u{feff}c: a >= 0\n\u{feff}{second}", "a = 1") == CommandResult {
+    exit_code: 2,
+    stderr: "which-box: rules:2: remove the invisible character U+FEFF\n",
+  }
+}
