@@ -24,6 +24,26 @@ test "it reads the same spacing and comments" {
   expect failed_checks(form, Map()) == ["c"]
 }
 
+// Rules that only this program could read would be reported as a fault of the old checker's.
+fn expect_refused_or_agreed(rules: Str) {
+  form = read_form(rules, "a = 5\nb = -2") catch _ { return }
+  expect failed_checks(form, Map()) == form.failed_checks().map(check => check.name)
+}
+
+test "it can read any rules that this program accepts, with any character added anywhere" {
+  rules = "c: 2 * a >= b\n\nd: a = 1"
+  for code in u32(0)..0x10000 {
+    c = Char.of(code) else continue
+    for at in 0..=rules.size { expect_refused_or_agreed("{rules[..at]}{c}{rules[at..]}") }
+  }
+}
+
+test "it can read them with any character repeated many times" {
+  rules = "c: 2 * a >= b - 1 # why\n"
+  at = each(0..rules.size)
+  expect_refused_or_agreed("{rules[..at]}{each("0", " ", "a", "\n").repeat(5000)}{rules[at..]}")
+}
+
 test "it's given changed values, of any size" {
   form = read_form("c: a = -9223372036854775807 * b", "a = 0\nb = 1000")
   amount = Integer.from_int(-9223372036854775807).mul_int(1000)
