@@ -23,6 +23,8 @@
 ## Other rules
 - A line ends with LF or CR LF, as it does for the old module. A comment that runs on past any other
   kind of line break, such as CR alone, is refused.
+- An invisible character in the rules is refused, unless it's in a comment or is the byte-order mark
+  at the file's start.
 - A name starts with an ASCII letter, and goes on with letters, digits and underscores. Case matters.
 - A number in a file is plain digits, with no commas or cents, and has to fit in 64 bits. Sums and
   example values can be of any size.

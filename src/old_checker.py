@@ -1,6 +1,11 @@
 """The Python side of old_checker.stet."""
 
+import sys
+
 import formcheck
+
+# The reader has checked that each number fits in 64 bits, but it allows any count of leading zeros.
+sys.set_int_max_str_digits(0)
 
 
 def _amounts(values):

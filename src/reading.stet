@@ -3,6 +3,7 @@
 //   An entry:  wages = 52000 verified
 //   A check:   income: total = wages + interest - 2 * allowance
 import scan { Scanner }
+import unicode
 import ./forms { BoxId, Check, Entry, Form, Relation, Term }
 
 pub type Source = rules | form
@@ -36,6 +37,12 @@ fn for_each_item(source: Source, text: Str, read_item: fn(edit Scanner) fails sc
     (item, comment) = line.cut('#')
     if inner_line_break(comment else "") is some(c) {
       message = "a line has to end with LF or CR LF, not {code_point(c)}"
+      fail Mistake { source, line: index + 1, message }
+    }
+
+    // The old checker reads the rules too, and doesn't take these for blanks.
+    if source is :rules and item.char_list().first_where(unicode.is_default_ignorable) is some(c) {
+      message = "remove the invisible character {code_point(c)}"
       fail Mistake { source, line: index + 1, message }
     }
 
