@@ -35,3 +35,9 @@ expect_text err 'no such file or folder'
 
 expect_exit 0 --help
 expect_text out usage
+
+# The old module's blaming would take minutes here, so the system kills its process partway.
+seq 30000 | sed 's/.*/c&: b& >= 0/' > rules
+seq 30000 | sed 's/.*/b& = -1/' > form
+(ulimit -t 3 && expect_exit 4 rules form)
+expect_text err 'which-box: the old checker crashed'
