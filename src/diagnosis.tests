@@ -1,4 +1,6 @@
 import big { Integer }
+import sim
+import ./old_checker { BoxValue }
 import ./reading { read_form }
 import ./samples
 
@@ -47,4 +49,29 @@ test "there are no findings if the old checker objects at any point" {
   }
 
   expect diagnose(read_form("p: a = b", "a = 1\nb = 2"), generous) fails Fault { .. }
+}
+
+// Knows the one rule `p: a = b`. A call whose process dies is a panic, as it is here.
+type DyingChecker { fatal_question: Text }
+
+DyingChecker is OldChecker {
+  fn failed_checks(self, _rules: Str, values: [BoxValue]) -> OldChecker.failed_checks {
+    (a, b) = (values[0].amount, values[1].amount)
+    if @fatal_question == "{a} = {b}" { panic("the process ended") }
+    :ok(if a == b { [] } else { ["p"] })
+  }
+
+  fn blame(self, _rules: Str, _values: [BoxValue], _verified: [Text]) -> OldChecker.blame {
+    if @fatal_question == "blame" { panic("the process ended") }
+    :ok(["a"])
+  }
+}
+
+// It's asked about the form, for its blame, about that blame's values, and about the search's.
+test "it's a fault of the old checker's if its process dies at any point" {
+  sim.allow_panics(1)
+  form = read_form("p: a = b", "a = 1\nb = 2")
+  with OldChecker = DyingChecker { fatal_question: each("1 = 2", "blame", "2 = 2", "1 = 1") } {
+    expect diagnose(form, generous) fails Fault { message: "crashed" }
+  }
 }
