@@ -53,21 +53,23 @@ pub fn diagnose(form: Form, limits: Limits) -> Findings? {
       and if findings.old_verdict is :works(changes) { confirm(form, changes) returned _ }
   }
 
-  if old_checker.failed_checks(form, Map()) != form.failed_checks().map(check => check.name) {
-    fail Fault { message: "disagrees about which checks fail" }
+  with OldChecker = old_checker.CrashGuard {} {
+    if old_checker.failed_checks(form, Map()) != form.failed_checks().map(check => check.name) {
+      fail Fault { message: "disagrees about which checks fail" }
+    }
+
+    if form.passes(Map()) { return none }
+
+    repairer = Repairer(form)
+    old_blame = old_checker.blame(form)
+    old_verdict = judge_blame(repairer, old_blame, limits)
+    if old_verdict is :works(changes) { confirm(form, changes) }
+
+    outcome = search.find_smallest(form, repairer, limits)
+    for changes in outcome.repairs { confirm(form, changes) }
+
+    Findings { old_blame, old_verdict, outcome }
   }
-
-  if form.passes(Map()) { return none }
-
-  repairer = Repairer(form)
-  old_blame = old_checker.blame(form)
-  old_verdict = judge_blame(repairer, old_blame, limits)
-  if old_verdict is :works(changes) { confirm(form, changes) }
-
-  outcome = search.find_smallest(form, repairer, limits)
-  for changes in outcome.repairs { confirm(form, changes) }
-
-  Findings { old_blame, old_verdict, outcome }
 }
 
 // This has its own steps, so that a poor blame can't use up the search's.

@@ -4,16 +4,30 @@
 // program, and its verdict is a real second opinion.
 import big { Integer }
 import glue
+import tasks
 import ./forms { BoxId, Changes, Form }
 
 pub data BoxValue { name: Text, amount: Integer }
 
 pub port OldChecker {
-  failed_checks(rules: Str, values: [BoxValue]) readonly within forever
+  failed_checks(rules: Str, values: [BoxValue]) within forever
     -> ok(List<Text>) | failed(glue.LibraryError)
 
-  blame(rules: Str, values: [BoxValue], verified: [Text]) readonly within forever
+  blame(rules: Str, values: [BoxValue], verified: [Text]) within forever
     -> ok(List<Text>) | failed(glue.LibraryError)
+}
+
+// A call panics if Python's process dies. This passes each call on, and turns that into an answer.
+pub data CrashGuard {}
+
+pub CrashGuard is OldChecker {
+  fn failed_checks(self, rules: Str, values: [BoxValue]) -> OldChecker.failed_checks {
+    tasks.isolated(() => OldChecker.failed_checks(rules, values)) catch _ { :malformed }
+  }
+
+  fn blame(self, rules: Str, values: [BoxValue], verified: [Text]) -> OldChecker.blame {
+    tasks.isolated(() => OldChecker.blame(rules, values, verified)) catch _ { :malformed }
+  }
 }
 
 // The old checker broke down, or gave an answer that can't be right.
@@ -40,7 +54,8 @@ pub fn failed_checks(form: Form, changes: Changes) -> List<Text> {
   match OldChecker.failed_checks(form.rules_text, values_after(form, changes)) {
     :ok(names) => names
     :failed(e) => fail Fault { message: "failed: {e.message}" }
-    :timed_out | :canceled | :malformed => fail Fault { message: "didn't answer" }
+    :malformed => fail Fault { message: "crashed" }
+    :timed_out | :canceled => fail Fault { message: "didn't answer" }
   }
 }
 
@@ -54,7 +69,8 @@ pub fn blame(form: Form) -> List<BoxId> {
   names = match OldChecker.blame(form.rules_text, values_after(form, Map()), verified) {
     :ok(names) => names
     :failed(e) => fail Fault { message: "failed: {e.message}" }
-    :timed_out | :canceled | :malformed => fail Fault { message: "didn't answer" }
+    :malformed => fail Fault { message: "crashed" }
+    :timed_out | :canceled => fail Fault { message: "didn't answer" }
   }
 
   var box_named = Map<Text, BoxId>(), boxes = Set<BoxId>()
