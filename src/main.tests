@@ -210,3 +210,31 @@ test "a byte-order mark from joining two rules files is refused with its line" w
     stderr: "which-box: rules:2: remove the invisible character U+FEFF\n",
   }
 }
+
+test "a payslip with four everyday rates is diagnosed within the default steps" with scenarios {
+  rules = """
+    pension_low:  10000 * pension >= 620 * wages - 4999
+    pension_high: 10000 * pension <= 620 * wages + 5000
+    health_low:   10000 * health >= 145 * wages - 4999
+    health_high:  10000 * health <= 145 * wages + 5000
+    federal_low:  10000 * federal >= 2200 * wages - 4999
+    federal_high: 10000 * federal <= 2200 * wages + 5000
+    state_low:    10000 * state >= 495 * wages - 4999
+    state_high:   10000 * state <= 495 * wages + 5000
+    withheld:     withheld = pension + health + federal + state
+    """
+
+  // The wages should be 52345, and each tax was worked out from the typo.
+  form = """
+    wages = 25345
+    pension = 1571
+    health = 368
+    federal = 5576
+    state = 1255
+    withheld = 18111 verified
+    """
+
+  outcome = run_on(rules, form)
+  expect outcome.stdout.contains("  Blame wages, pension, health, federal, state. For example:\n")
+  expect outcome.exit_code == 1
+}
