@@ -183,3 +183,53 @@ test "narrow strips around a far-off point are never called a contradiction" {
     expect solve_rows(rows) is :solved(values) and rows.all(row => row.holds(point_of(values)))
   }
 }
+
+// Wages are unknown 0, and each rate's share of them is another. The shares add up to `total`.
+fn payslip_conditions(rates: [Rate], total: Int) -> List<Condition> {
+  var conditions = List<Condition>(), shares = List<Multiple>()
+  for index, rate in rates {
+    share = Unknown(index + 1)
+    shares.push(Multiple { unknown: share, factor: Integer.from_int(1) })
+    for row in rate.rows(1) {
+      parts: List<Multiple> = [
+        Multiple { unknown: 0, factor: Integer.from_int(row.factors[0]) },
+        Multiple { unknown: share, factor: Integer.from_int(row.factors[1]) },
+      ]
+
+      sum = Linear(parts, Integer.from_int(row.constant))
+      conditions.push(Condition { sum, is_equation: false, origins: [index] })
+    }
+  }
+
+  sum = Linear(shares, Integer.from_int(-total))
+  conditions + [Condition { sum, is_equation: true, origins: [rates.size] }]
+}
+
+test "however fine its rates, a payslip takes a small part of the default steps" {
+  var rng = random.new(4), solved = 0
+  for _ in 0..300 {
+    whole = 10.pow(rng.between(2, 7))
+    rates = List.filled_by(rng.between(2, 5), _ => {
+      Rate { parts: rng.between(whole / 100, whole / 2), whole }
+    })
+
+    near = rng.between(10_000, 10_000_000)
+    total = rates.sum(rate => rate.share_of(near)) + rng.between(-2, 2)
+
+    // Each share grows by at least 1 for every 100 of wages.
+    right_wages = List
+      .filled_by(1000, step => near - 500 + step)
+      .filter(wages => rates.sum(rate => rate.share_of(wages)) == total)
+
+    var budget = Budget(200_000)
+    match solve(payslip_conditions(rates, total), edit budget) {
+      :solved(values) => {
+        expect values.get(0)?.to_int() is some(wages) and right_wages.has(wages)
+        solved += 1
+      }
+      :contradiction(_) => expect right_wages == []
+    }
+  }
+
+  expect 100 < solved < 290
+}
