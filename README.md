@@ -80,8 +80,7 @@ known so far.
 
 **Where the proofs stop.** They start from the form and the limits as they were read. All but the last
 end at the findings, before those are worded. They're about runs that give a report, so they don't say
-that the search will get anywhere within its steps, or that the program won't crash. Two rates as fine
-as 765 in 10,000 on the same box can use up the default steps.
+that the search will get anywhere within its steps, or that the program won't crash.
 
 **Checked on every run,** with a proof that no findings can skip the checks. If one fails, there's no
 report.

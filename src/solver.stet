@@ -1,10 +1,14 @@
 // Decides exactly whether linear equations and inequalities have a solution in whole numbers.
 //
 // This is Pugh's Omega test. It removes one unknown at a time until no condition is left, and then
-// goes back through the unknowns to give each a value.
+// goes back through the unknowns to give each a value. Where that test has to try values one by
+// one, this tries an unknown's own range instead if that has fewer.
 import big { Integer }
 import ./budget { Budget }
 import ./linear { Linear, Multiple, Point, Unknown, Values, divides, floor_div, is_unit }
+
+// Trying this many values takes less work than looking for a way to try fewer.
+const few_values = 8
 
 // Says that `sum = 0` if it's an equation, and otherwise that `sum >= 0`. `origins` has the
 // caller's numbers for the conditions that this one follows from.
@@ -83,7 +87,8 @@ pub fn solve(take conditions: List<Condition>, edit budget: Budget) -> Answer {
       continue
     }
 
-    bounds = take_bounds(edit conditions, easiest_unknown(conditions))
+    unknown = easiest_unknown(conditions) else panic("a simplified condition has an unknown")
+    bounds = take_bounds(edit conditions, unknown)
     if not bounds.is_exact() {
       answer = solve_inexact(conditions, bounds, edit budget)
       return if answer is :solved(values) { :solved(restore(removals, values)) } else { answer }
@@ -296,10 +301,11 @@ spec fn is_shifted(
 data Side { count: Int = 0, is_scaled: Bool = false }
 
 // Prefers an unknown that can be removed exactly, and then one that makes few new conditions.
-fn easiest_unknown(inequalities: [Condition]) -> Unknown {
+fn easiest_unknown(inequalities: [Condition], except: Unknown? = none) -> Unknown? {
   var sides = Map<Unknown, [Side; 2]>()
   for inequality in inequalities {
     for multiple in inequality.sum.multiples {
+      if multiple.unknown == except { continue }
       edit both = sides.get_or_insert(multiple.unknown, [Side {}; 2])
       edit side = both[Int(multiple.factor.negative)]
       side.count += 1
@@ -308,10 +314,10 @@ fn easiest_unknown(inequalities: [Condition]) -> Unknown {
   }
 
   entries = sides.entry_list()
-  easiest = entries.min_by(entry => {
+  easiest = try entries.min_by(entry => {
     [lower, upper] = entry.value
     (lower.is_scaled and upper.is_scaled, lower.count * upper.count)
-  }) else panic("a simplified condition has an unknown")
+  })
 
   easiest.key
 }
@@ -441,22 +447,42 @@ fn solve_inexact(others: List<Condition>, bounds: Bounds, edit budget: Budget) -
   real = solve(others + bounds.shadow(:real, edit budget), edit budget)
   if real is :contradiction(_) { return real }
 
-  // A solution outside the dark shadow lies close to one of the lower bounds.
-  conditions = others + (bounds.lower + bounds.upper).map(bound => bound.condition)
+  own = (bounds.lower + bounds.upper).map(bound => bound.condition)
+  conditions = others + own
   largest = largest_factor(bounds.upper)
-  for done, lower in bounds.lower {
-    invariant every point: Point {
-      if all_hold_at(conditions, point) {
-        every tried in bounds.lower[..done] { is_far_from(tried, largest.value(), point) }
+  unknowns = Set.of(own.flat_map(each => each.sum.multiples.map(multiple => multiple.unknown)))
+
+  // A solution outside the dark shadow lies close to one of the lower bounds. But a factor of
+  // 10,000 leaves thousands of values to try there, where an unknown's whole range may have only a
+  // few.
+  if narrowest_range(conditions, unknowns, bounds.count_near(largest), edit budget) is some(range) {
+    if find_values_in(conditions, range, edit budget) is some(values) { return :solved(values) }
+  } else {
+    for done, lower in bounds.lower {
+      invariant every point: Point {
+        if all_hold_at(conditions, point) {
+          every tried in bounds.lower[..done] { is_far_from(tried, largest.value(), point) }
+        }
+      }
+
+      if find_values_in(conditions, lower.near_strip(largest), edit budget) is some(values) {
+        return :solved(values)
       }
     }
 
-    if find_values_near(conditions, lower, largest, edit budget) is some(values) {
-      return :solved(values)
+    // Any solution would be far from every lower bound, and so in the dark shadow, which has none.
+    prove every point: Point { not all_hold_at(conditions, point) } by {
+      prove all_hold_at(others, point)
+      prove every upper in bounds.upper { upper.condition.holds_at(point) }
+      prove every lower in bounds.lower { lower.condition.holds_at(point) }
+      prove every lower in bounds.lower {
+        every upper in bounds.upper { leave_room(lower, upper, point) }
+      } by {
+        far_leaves_room(lower, upper, largest.value(), point)
+      }
     }
   }
 
-  // Any solution would be far from every lower bound, and so in the dark shadow, which has none.
   origins = union([], conditions.flat_map(condition => condition.origins))
   prove every trial: Trial {
     if trial.meets_all(others) and bounds.are_met(trial) { waives(trial.waived, origins) }
@@ -464,12 +490,6 @@ fn solve_inexact(others: List<Condition>, bounds: Bounds, edit budget: Budget) -
     prove trial.meets_all(conditions)
     prove every condition in conditions { not waives(trial.waived, condition.origins) }
     prove all_hold_at(conditions, trial.point)
-    prove every upper in bounds.upper { upper.condition.holds_at(trial.point) }
-    prove every lower in bounds.lower {
-      every upper in bounds.upper { leave_room(lower, upper, trial.point) }
-    } by {
-      far_leaves_room(lower, upper, largest.value(), trial.point)
-    }
   }
 
   :contradiction(origins)
@@ -505,41 +525,126 @@ fn largest_factor(bounds: [Bound]) -> Integer {
   largest
 }
 
-// Tries each small distance from a lower bound, as an equation. `largest` is the largest factor of
-// an upper bound.
-fn find_values_near(
-  conditions: List<Condition>,
-  lower: Bound,
-  largest: Integer,
-  edit budget: Budget,
-) -> Values? {
-  proved require largest.value() >= 1
+// The points at which `0 <= sum < width`.
+data Strip { sum: Linear, width: Integer }
+
+spec fn Strip.has(self, point: Point) -> Bool { 0 <= @sum.at(point) < @width.value() }
+
+spec fn Strip.covers(self, conditions: [Condition]) -> Bool {
+  every point: Point {
+    if all_hold_at(conditions, point) { @has(point) }
+  }
+}
+
+// Tries each value of the strip's sum, as an equation.
+fn find_values_in(conditions: List<Condition>, strip: Strip, edit budget: Budget) -> Values? {
   claim if succeeds { Budget.spend never failed }
   claim every point: Point {
-    if succeeds
-        and result is none
-        and all_hold_at(conditions, point)
-        and lower.condition.holds_at(point) {
-      is_far_from(lower, largest.value(), point)
-    }
+    if succeeds and result is none and all_hold_at(conditions, point) { not strip.has(point) }
   }
 
-  farthest = floor_div(lower.factor.mul(largest).sub(lower.factor).sub(largest), largest)
   var distance = Integer.from_int(0)
-  while distance.compare(farthest) <= 0 {
+  while distance.compare(strip.width) < 0 {
     invariant every point: Point {
-      if all_hold_at(conditions, point) and lower.condition.holds_at(point) {
-        lower.condition.sum.at(point) >= distance.value()
+      if all_hold_at(conditions, point) and strip.has(point) {
+        strip.sum.at(point) >= distance.value()
       }
     }
 
-    sum = lower.condition.sum.minus_constant(distance)
-    guess = Condition { ..lower.condition, sum, is_equation: true }
+    guess = Condition { sum: strip.sum.minus_constant(distance), is_equation: true, origins: [] }
     if find_values(conditions + [guess], edit budget) is some(values) { return values }
     distance = distance.add_int(1)
   }
 
   none
+}
+
+// The points that are close to a lower bound. `largest` is the largest factor of an upper bound.
+fn Bound.near_strip(self, largest: Integer) -> Strip {
+  proved require largest.value() >= 1
+  claim every point: Point {
+    if @condition.holds_at(point) and not result.has(point) {
+      is_far_from(self, largest.value(), point)
+    }
+  }
+
+  Strip { sum: @condition.sum, width: floor_div(@factor.mul(largest).sub(@factor), largest) }
+}
+
+// Returns how many values there are to try near the lower bounds.
+fn Bounds.count_near(self, largest: Integer) -> Integer {
+  proved require largest.value() >= 1
+
+  var count = Integer.from_int(0)
+  for bound in @lower { count = count.add(bound.near_strip(largest).width) }
+  count
+}
+
+// Returns the narrowest range of any of these unknowns, if it has fewer values than `limit`.
+fn narrowest_range(
+  inequalities: List<Condition>,
+  unknowns: Set<Unknown>,
+  take limit: Integer,
+  edit budget: Budget,
+) -> Strip? {
+  claim if succeeds and result is some(range) { range.covers(inequalities) }
+
+  var narrowest: Strip? = none
+  for unknown in unknowns {
+    if limit.compare(Integer.from_int(few_values)) <= 0 { break }
+    range = range_of(unknown, inequalities, limit, edit budget) else continue
+    if range.width.compare(limit) < 0 {
+      limit = range.width
+      narrowest = range
+    }
+  }
+
+  narrowest
+}
+
+// Finds an unknown's range by taking the real shadow of each of the others. Returns none if it's
+// unbounded, or if a shadow would have more conditions than `limit`.
+fn range_of(
+  unknown: Unknown,
+  take inequalities: List<Condition>,
+  limit: Integer,
+  edit budget: Budget,
+) -> Strip? {
+  claim if succeeds and result is some(range) { range.covers(inequalities) }
+
+  spec given = inequalities
+  loop {
+    invariant every trial: Trial {
+      if trial.meets_all(given) { trial.meets_all(inequalities) }
+    }
+
+    if simplify(edit inequalities, edit budget) is not none {
+      prove every point: Point { not all_hold_at(given, point) } by {
+        prove not Trial { point, waived: [] }.meets_all(given)
+      }
+
+      return Strip { sum: Linear([], Integer.from_int(0)), width: Integer.from_int(0) }
+    }
+
+    other = easiest_unknown(inequalities, except: unknown) else break
+    bounds = take_bounds(edit inequalities, other)
+    if Integer.from_int(bounds.lower.size * bounds.upper.size).compare(limit) > 0 { return none }
+    inequalities.append(bounds.shadow(:real, edit budget))
+  }
+
+  left = take_bounds(edit inequalities, unknown)
+  lower = (try left.lower.first()).condition
+  upper = (try left.upper.first()).condition
+  room = lower.sum.plus(upper.sum)
+  if not room.multiples.is_empty() { panic("a simplified bound on one unknown has a factor of 1") }
+
+  prove every point: Point {
+    if all_hold_at(given, point) { lower.holds_at(point) and upper.holds_at(point) }
+  } by {
+    prove Trial { point, waived: [] }.meets_all(given)
+  }
+
+  Strip { sum: lower.sum, width: room.constant.add_int(1) }
 }
 
 spec fn is_far_from(lower: Bound, largest: Int, point: Point) -> Bool {

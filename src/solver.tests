@@ -131,7 +131,6 @@ fn Rate.rows(self, share: Int) -> List<Row> {
   [at_least, at_most]
 }
 
-// Fine rates can take millions of steps, so most of these are whole percentages.
 test "with rates and real amounts, it agrees with trying each amount in a range" {
   set_time_limit(120s)
   var rng = random.new(2), solved = 0
