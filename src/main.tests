@@ -238,3 +238,12 @@ test "a payslip with four everyday rates is diagnosed within the default steps" 
   expect outcome.stdout.contains("  Blame wages, pension, health, federal, state. For example:\n")
   expect outcome.exit_code == 1
 }
+
+test "example values are near their entries when two boxes have to change together" with scenarios {
+  outcome = run_on(
+    "miles: mills = 545 * business + 180 * medical",
+    "business = 1200\nmedical = 340\nmills = 719745 verified",
+  )
+
+  expect outcome.stdout.contains("    business = 1209  # was 1200\n    medical = 338  # was 340\n")
+}
