@@ -1,4 +1,5 @@
 import big { Integer }
+import random
 import sim
 import ./old_checker { BoxValue }
 import ./reading { read_form }
@@ -38,6 +39,67 @@ test "running out of steps doesn't count against the old blame" {
   findings =
     findings_for(read_form("p: a = b", "a = 1\nb = 2"), Limits { ..generous, max_steps: 1 })
   expect findings.old_verdict == :unfinished and not findings.is_finished()
+}
+
+// Three boxes are each within 3 of values that pass, and the checks tie them together.
+fn nearly_right_form(edit rng: random.Rng) -> Form {
+  right = List.filled_by(3, _ => rng.below(10_000))
+  var rules = "", entries = ""
+  for box, amount in right { entries.add("b{box} = {amount + rng.between(-3, 3)}\n") }
+
+  scale = [1, 3, 30, 1000][rng.below(4)]
+  for index in 0..rng.between(1, 3) {
+    var sum = "0", total = 0
+    for box, amount in right {
+      factor = rng.between(-scale, scale)
+      sum.add(" {if factor < 0 { "-" } else { "+" }} {factor.abs()} * b{box}")
+      total += factor * amount
+    }
+
+    slack = if rng.chance(0.5) { 0 } else { rng.below(scale + 1) }
+    if slack == 0 {
+      rules.add("c{index}: {sum} = {total}\n")
+    } else {
+      rules.add("low{index}: {sum} >= {total - slack}\nhigh{index}: {sum} <= {total + slack}\n")
+    }
+  }
+
+  read_form(rules, entries)
+}
+
+// Tries every way of moving the same boxes by up to 4, without the solver.
+fn expect_nothing_nearer(form: Form, example: Changes) {
+  distances = example.map((box, amount) => {
+    (amount.sub_int(form.entries[box].amount).to_int() else panic("the form is small")).abs()
+  })
+
+  for code in 0..9.pow(example.size) {
+    moves = List.filled_by(example.size, place => code / 9.pow(place) % 9 - 4)
+    var rival = Map<BoxId, Integer>()
+    for place, box in example.keys() {
+      rival[box] = Integer.from_int(form.entries[box].amount + moves[place])
+    }
+
+    if not form.passes(rival) { continue }
+    rival_distances = moves.map(move => move.abs())
+    expect (rival_distances.max() else 0) >= (distances.max() else 0)
+    expect rival_distances == distances
+      or any place, distance in rival_distances { distance > distances[place] }
+  }
+}
+
+test "no values for an example's boxes have a smaller largest change, or are nearer all round" {
+  var rng = random.new(1), of_several_boxes = 0
+  for _ in 0..400 {
+    form = nearly_right_form(edit rng)
+    findings = diagnose(form, Limits { ..generous, max_steps: 10_000_000 }) else continue
+    var examples = findings.outcome.repairs
+    if findings.old_verdict is :works(changes) { examples.push(changes) }
+    for example in examples { expect_nothing_nearer(form, example) }
+    of_several_boxes += examples.count(example => example.size > 1)
+  }
+
+  expect of_several_boxes > 100
 }
 
 // The old checker is asked about the form, then the old blame's values, then the search's two sets.
