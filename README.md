@@ -96,5 +96,6 @@ report.
   puts its values into the form for the old checker, and checks each thing that it says.
 - That the search finishes, and finds values when there are some. It's compared with trying every
   value on small forms, and with plain arithmetic on payslips that have rates and real amounts.
-- That example values are near their entries, and that ties are in the form's order.
+- That example values are the nearest to their entries, steps allowing, and that ties are in the
+  form's order.
 - Exit codes 2 and 4, and the Python itself.

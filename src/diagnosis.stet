@@ -6,6 +6,9 @@ import ./old_checker { Fault, OldChecker, values_after }
 import ./repair { Repairer }
 import ./search { Limits, Outcome }
 
+// A high --max-steps is for finding a diagnosis, and shouldn't then be spent on its example.
+const max_nearing_steps = 10_000_000
+
 // The old module only names boxes. This says whether any values for them make the form pass.
 pub type OldVerdict = blames_nothing | works(Changes) | cannot_work | unfinished
 
@@ -47,6 +50,14 @@ pub fn diagnose(form: Form, limits: Limits) -> Findings? {
   // All that the search says of the form is true.
   claim if succeeds and result is some(findings) { findings.outcome.is_true(form) }
 
+  // It stops at a limit on boxes or sets only once it has reached the one that it was given.
+  claim if succeeds and result is some(findings) {
+    (findings.outcome.ending is not :unfinished(:boxes)
+        or findings.outcome.size == limits.max_boxes)
+      and (findings.outcome.ending is not :unfinished(:sets)
+        or findings.outcome.repairs.size == limits.max_sets)
+  }
+
   // The old checker accepted each set of values.
   claim if succeeds and result is some(findings) {
     every changes in findings.outcome.repairs { confirm(form, changes) returned _ }
@@ -62,11 +73,18 @@ pub fn diagnose(form: Form, limits: Limits) -> Findings? {
 
     repairer = Repairer(form)
     old_blame = old_checker.blame(form)
-    old_verdict = judge_blame(repairer, old_blame, limits)
-    if old_verdict is :works(changes) { confirm(form, changes) }
+    var old_verdict = judge_blame(repairer, old_blame, limits)
+    found = search.find_smallest(form, repairer, limits)
+    spec first_found = found
 
-    outcome = search.find_smallest(form, repairer, limits)
+    // The examples share steps of their own, so that improving one can't cost a diagnosis.
+    steps = min(limits.max_steps, max_nearing_steps) / (1 + found.repairs.size)
+    if old_verdict is :works(changes) { old_verdict = :works(repairer.nearest(changes, steps)) }
+    outcome = Outcome { ..found, repairs: found.repairs.map(each => repairer.nearest(each, steps)) }
+
+    if old_verdict is :works(changes) { confirm(form, changes) }
     for changes in outcome.repairs { confirm(form, changes) }
+    proof search.keeps_truth(form, first_found, outcome)
 
     Findings { old_blame, old_verdict, outcome }
   }

@@ -70,6 +70,10 @@ pub spec fn changes_just(changes: Changes, boxes: [BoxId]) -> Bool {
   every box: BoxId { changes.has(box) == boxes.has(box) }
 }
 
+pub spec fn has_same_boxes(changes: Changes, other: Changes) -> Bool {
+  changes.size == other.size and every box: BoxId { changes.has(box) == other.has(box) }
+}
+
 pub fn Form.amount(self, changes: Changes, box: BoxId) -> Integer {
   claim result.value() == amount_after(self, changes, box)
 

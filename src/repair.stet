@@ -2,17 +2,18 @@
 import big { Integer }
 import ./budget { Budget }
 import ./forms {
-  BoxId, Changes, Check, Form, Term, amount_after, changes_just, exact_total, holds,
+  BoxId, Changes, Check, Form, Term, amount_after, changes_just, exact_total, has_same_boxes, holds,
   spares_verified,
 }
-import ./linear { Linear, Multiple, Point, mentions, total_at }
+import ./linear { Linear, Multiple, Point, Values, mentions, total_at }
+import ./nearest
 import ./solver { Condition, Trial }
 
 // A check's position among the form's checks.
 pub type CheckId = Size
 
-// A form's checks as conditions on how far each box moves from its entry. The solver keeps unknowns
-// near 0, so the values that come back stay near what was entered.
+// A form's checks as conditions on how far each box moves from its entry. So the nearer a solution
+// is to 0, the nearer it is to what was entered.
 pub type Repairer {
   amounts: List<Int>,
   conditions: List<Condition>,
@@ -169,19 +170,7 @@ pub fn Repairer.attempt(self, boxes: [BoxId], edit budget: Budget) -> Attempt {
     changes_just(changes, boxes) and changes.size <= boxes.size
   }
 
-  // Any other check passes now, and will still pass.
-  var affected = Set.of(@failed_checks)
-  for box in boxes { affected.extend(@checks_by_box[box]) }
-
-  free = Set.of(boxes)
-  var conditions = List<Condition>()
-  for id in affected {
-    invariant every condition in conditions { @is_narrowed(condition, boxes) }
-
-    budget.spend(@conditions[id].sum.multiples.size)
-    conditions.push(@narrowed(id, free, proof_only(boxes)))
-  }
-
+  conditions = @conditions_on(boxes, edit budget)
   spec narrowed = conditions
   match solver.solve(conditions, edit budget) {
     :contradiction(checks) => {
@@ -203,10 +192,50 @@ pub fn Repairer.attempt(self, boxes: [BoxId], edit budget: Budget) -> Attempt {
 
       :blocked(checks)
     }
-    :solved(distances) => :repaired(Map.of(boxes, box => {
-      (box, (distances.get(box) else Integer.from_int(0)).add_int(@amounts[box]))
-    }))
+    :solved(distances) => :repaired(@moved_by(boxes, distances))
   }
+}
+
+// Returns values for the same boxes that are as near their entries as these steps can find.
+pub fn Repairer.nearest(self, changes: Changes, steps: Int) -> Changes {
+  claim has_same_boxes(result, changes)
+
+  boxes = changes.keys()
+  var budget = Budget(steps)
+  var distances = Map.of_pairs(changes.map((box, amount) => (box, amount.sub_int(@amounts[box]))))
+  nearest.improve(
+    @conditions_on(boxes, edit budget),
+    boxes,
+    edit distances,
+    edit budget,
+  ) catch budget.OutOfSteps(_) {}
+  @moved_by(boxes, distances)
+}
+
+fn Repairer.moved_by(self, boxes: [BoxId], distances: Values) -> Changes {
+  Map.of(boxes, box => (box, (distances.get(box) else Integer.from_int(0)).add_int(@amounts[box])))
+}
+
+// Returns what these boxes' moves have to satisfy, when no other box moves.
+fn Repairer.conditions_on(self, boxes: [BoxId], edit budget: Budget) -> List<Condition> {
+  claim if succeeds {
+    every condition in result { @is_narrowed(condition, boxes) }
+  }
+
+  // Any other check passes now, and will still pass.
+  var affected = Set.of(@failed_checks)
+  for box in boxes { affected.extend(@checks_by_box[box]) }
+
+  free = Set.of(boxes)
+  var conditions = List<Condition>()
+  for id in affected {
+    invariant every condition in conditions { @is_narrowed(condition, boxes) }
+
+    budget.spend(@conditions[id].sum.multiples.size)
+    conditions.push(@narrowed(id, free, proof_only(boxes)))
+  }
+
+  conditions
 }
 
 spec fn other_ids(count: Int, checks: [CheckId]) -> [Int] {

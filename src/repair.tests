@@ -40,3 +40,16 @@ test "a repair passes, and has just the boxes that were asked for" (
     expect form.passes(changes) and changes.keys() == boxes
   }
 }
+
+test "however few steps there are for making an example nearer, it still passes" {
+  form = read_form("c: 545 * a + 180 * b = 719745", "a = 1200\nb = 340")
+  :repaired(first) = attempt_on(form, [0, 1]) else panic("the form can be repaired")
+  var seen = Set<Text>()
+  for steps in 0..1000 {
+    changes = Repairer(form).nearest(first, steps)
+    expect form.passes(changes) and changes.keys() == [0, 1]
+    seen.add("{changes[0]}, {changes[1]}")
+  }
+
+  expect seen.keys() == ["1173, 447", "1209, 338"]
+}

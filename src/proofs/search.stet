@@ -90,3 +90,22 @@ proof fn shares_fit(changes: Changes, chosen: [BoxId], others: Set<BoxId>) {
   more = changes.keys().filter(box => others.has(box))
   fills_set(changes, chosen, more)
 }
+
+// An outcome stays true if its sets are given other values that work.
+pub proof fn keeps_truth(form: Form, found: Outcome, other: Outcome) {
+  require found.is_true(form)
+  require other.size == found.size and other.ending == found.ending
+  require other.repairs.size == found.repairs.size and every i, repair in other.repairs {
+    is_sound(form, repair) and forms.has_same_boxes(repair, found.repairs[i])
+  }
+
+  claim other.is_true(form)
+
+  prove every changes: Changes {
+    is_listed(changes, other.repairs) == is_listed(changes, found.repairs)
+  }
+
+  prove every i, repair in other.repairs { not is_listed(repair, other.repairs[..i]) } by {
+    prove not is_listed(found.repairs[i], found.repairs[..i])
+  }
+}

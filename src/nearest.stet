@@ -1,0 +1,71 @@
+// Moves a solution toward 0. The solver settles one unknown at a time, so where several are tied
+// together, a small value for one can force a huge value on the next.
+import big { Integer }
+import ./budget { Budget }
+import ./linear { Linear, Multiple, Unknown, Values }
+import ./solver { Condition }
+
+// Makes the largest value as small as it can be, and then each one in turn, without letting another
+// grow. `values` meets the conditions throughout, so it's still a solution if the steps run out.
+pub fn improve(
+  conditions: List<Condition>,
+  unknowns: [Unknown],
+  edit values: Values,
+  edit budget: Budget,
+) {
+  shrink(Set.of(unknowns), conditions, unknowns, edit values, edit budget)
+  for unknown in unknowns {
+    shrink(Set.of([unknown]), conditions, unknowns, edit values, edit budget)
+  }
+}
+
+// Finds the lowest cap on the group's values, by bisection.
+fn shrink(
+  group: Set<Unknown>,
+  conditions: List<Condition>,
+  unknowns: [Unknown],
+  edit values: Values,
+  edit budget: Budget,
+) {
+  var low = Integer.from_int(0), high = largest_size(group, values)
+
+  // Most values can't be improved, which this first cap shows at once.
+  var cap = high.sub_int(1)
+  while low.compare(high) < 0 {
+    caps = unknowns.flat_map(unknown => {
+      within(unknown, if group.has(unknown) { cap } else { size_of(unknown, values) })
+    })
+
+    match solver.solve(conditions + caps, edit budget) {
+      :solved(nearer) => {
+        values = nearer
+        high = largest_size(group, values)
+      }
+      :contradiction(_) => low = cap.add_int(1)
+    }
+
+    cap = low.add(high).shr(1)
+  }
+}
+
+// Says that `-cap <= unknown <= cap`.
+fn within(unknown: Unknown, cap: Integer) -> List<Condition> {
+  [1, -1].map(sign => {
+    sum = Linear([Multiple { unknown, factor: Integer.from_int(sign) }], cap)
+    Condition { sum, is_equation: false, origins: [] }
+  })
+}
+
+fn size_of(unknown: Unknown, values: Values) -> Integer {
+  values.get(unknown)?.abs() else Integer.from_int(0)
+}
+
+fn largest_size(group: Set<Unknown>, values: Values) -> Integer {
+  var largest = Integer.from_int(0)
+  for unknown in group {
+    size = size_of(unknown, values)
+    if size.compare(largest) > 0 { largest = size }
+  }
+
+  largest
+}
