@@ -5,10 +5,21 @@
   is written from that description, and the two file formats are made up with it. If a real one
   exists, src/old_checker.py is the only code that calls it.
 - **May a "whole-number value" be negative?** Here it may, since a tax form has losses. A box that
-  mustn't be negative needs a limit that says so, such as `wages >= 0`.
+  mustn't be negative needs a limit that says so, such as `wages >= 0`. Without one, a report
+  can suggest `tips = -26900`.
 - **What if no values can make the old module's blame work?** SPEC.md asks for both diagnoses, and
   for passing values with every diagnosis, but the most-mentioned boxes often have none. The report
   then names them, says that they aren't a diagnosis, and gives no values.
+- **Should a search that runs out of steps still look for a contradiction?** With two verified totals
+  of the same twelve boxes that disagree, it ends UNFINISHED and says that a diagnosis needs at least
+  6 boxes, though there is none. One more attempt, with steps of its own, would show that. But it
+  would go beyond `--max-steps`, and call a search complete that had run out, against rule 6.
+- **Should a rules file with no checks be refused?** Any form passes it, with exit code 0. So an empty
+  file that's given by mistake looks like good news.
+- **Should the old module have a time limit?** It has none, and its blaming is quadratic in the number
+  of failed checks: about 3 seconds for 4,000, and 50 for 16,000.
+- **Should a file's numbers be of any size?** An example value can be beyond 64 bits, and is then
+  refused if it's pasted into the form. No real amount is that large.
 
 ## Rules that must always hold
 1. Every diagnosis comes with whole-number values that pass all the checks, and the old checker
@@ -40,6 +51,5 @@
   that needn't change, that box's example is marked "as entered".
 - The search for the old blame's values gets its own `--max-steps`, and the other limits don't apply
   to it. If the old module blames no box, there's no such search, so it's never unfinished.
-- The old module itself has no limit on time. Its blaming is quadratic in the number of failed checks.
 - If no change to unverified boxes can work, the report names some checks that can't all pass. They
   may not be the fewest that can't.

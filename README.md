@@ -49,15 +49,19 @@ known so far.
 |-|-|-|
 | `--max-boxes N` | 6 | the size of a set, up to 1,000 |
 | `--max-sets N` | 20 | how many equally small sets are listed |
-| `--max-steps N` | 10000000 | the work done. The default is under a second's worth, and can take about 100 MB |
+| `--max-steps N` | 10000000 | the work of each search. The default takes about a second at most, and up to 500 MB on a huge form |
+
+If two verified totals disagree over many boxes, the steps can run out before the search sees that
+nothing works. `--max-boxes 1` gets there much sooner.
 
 | Exit code | Meaning |
 |-|-|
 | 0 | The form passes. |
 | 1 | It fails, and the search finished. |
-| 2 | An option or a file is wrong. |
+| 2 | An option or a file is wrong, or main.foreign is missing. |
 | 3 | It fails, and a search is unfinished. |
 | 4 | The old checker broke down or disagreed, or the report couldn't be written. |
+| 101 | The program found a bug in itself. |
 
 ## How sure it is
 
@@ -91,7 +95,9 @@ report.
 - Each common factor that the solver gets from the library's gcd divides the numbers that it came from.
 
 **Only tested:**
-- Reading the files and the options. Generated forms and rules read back as they were written.
+- Reading the files and the options. Generated forms and rules read back as they were written, no
+  kind of line break hides a line, and the old checker can read the rules that are accepted.
+- That the boxes shown as the old blame are the ones that the Python named.
 - The report's words and numbers. For 600 drawn forms and limits, a test reads the printed report,
   puts its values into the form for the old checker, and checks each thing that it says.
 - That the search finishes, and finds values when there are some. It's compared with trying every
