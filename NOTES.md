@@ -1,25 +1,12 @@
 # Notes
 
 ## Open questions
-- **Where is the old Python module?** SPEC.md describes it, but none was given. legacy/formcheck.py
-  is written from that description, and the two file formats are made up with it. If a real one
-  exists, src/old_checker.py is the only code that calls it.
-- **May a "whole-number value" be negative?** Here it may, since a tax form has losses. A box that
-  mustn't be negative needs a limit that says so, such as `wages >= 0`. Without one, a report
-  can suggest `tips = -26900`.
-- **What if no values can make the old module's blame work?** SPEC.md asks for both diagnoses, and
-  for passing values with every diagnosis, but the most-mentioned boxes often have none. The report
-  then names them, says that they aren't a diagnosis, and gives no values.
 - **Should a search that runs out of steps still look for a contradiction?** With two verified totals
   of the same twelve boxes that disagree, it ends UNFINISHED and says that a diagnosis needs at least
   6 boxes, though there is none. One more attempt, with steps of its own, would show that. But it
   would go beyond `--max-steps`, and call a search complete that had run out, against rule 6.
 - **Should a rules file with no checks be refused?** Any form passes it, with exit code 0. So an empty
   file that's given by mistake looks like good news.
-- **Should the old module have a time limit?** It has none, and its blaming is quadratic in the number
-  of failed checks: about 3 seconds for 4,000, and 50 for 16,000.
-- **Should a file's numbers be of any size?** An example value can be beyond 64 bits, and is then
-  refused if it's pasted into the form. No real amount is that large.
 
 ## Rules that must always hold
 1. Every diagnosis comes with whole-number values that pass all the checks, and the old checker
@@ -38,7 +25,8 @@
   at the file's start.
 - A name starts with an ASCII letter, and goes on with letters, digits and underscores. Case matters.
 - A number in a file is plain digits, with no commas or cents, and has to fit in 64 bits. Sums and
-  example values can be of any size.
+  example values can be of any size, so an example beyond 64 bits can't be pasted into the form.
+- A value may be negative, unless a check such as `tips >= 0` forbids it.
 - A box that's entered twice is refused, and so are two checks with one name. A box that no check
   mentions is allowed.
 - "Smallest" means fewest boxes. Larger sets aren't listed, and ties are in the form's order. If
@@ -47,8 +35,10 @@
   and no box could be nearer its entry without another being farther. The examples share their own
   `--max-steps` for this, up to 10 million. One that runs out still passes, but may be far from the
   entries, and isn't marked. For a single box it's always the nearest.
+- legacy/formcheck.py is the old module, and it has no time limit.
 - The old module passes over verified boxes, and breaks a tie by the form's order. If it blames a box
   that needn't change, that box's example is marked "as entered".
+- An old blame with no passing values is shown as "Not a diagnosis", with its boxes and no values.
 - The search for the old blame's values gets its own `--max-steps`, and the other limits don't apply
   to it. If the old module blames no box, there's no such search, so it's never unfinished.
 - If no change to unverified boxes can work, the report names some checks that can't all pass. They
