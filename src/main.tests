@@ -247,3 +247,86 @@ test "example values are near their entries when two boxes have to change togeth
 
   expect outcome.stdout.contains("    business = 1209  # was 1200\n    medical = 338  # was 340\n")
 }
+
+// The stubs have to add up to both a verified year's pay, which they do, and a verified W-2 figure.
+fn pay_stubs(stubs: [Text], pay: Int, w2_wages: Int) -> samples.Files {
+  sum = stubs.join(" + ")
+  samples.Files {
+    rules: "stubs: year_pay = {sum}\nw2: w2_wages = {sum}\n",
+    entries: stubs.map(stub => "{stub} = {pay}\n").join("")
+      + "year_pay = {stubs.size * pay} verified\nw2_wages = {w2_wages} verified\n",
+  }
+}
+
+fn monthly_stubs() -> samples.Files {
+  months = "jan feb mar apr may jun jul aug sep oct nov dec".words().map(month => "{month}")
+  pay_stubs(months, 4000, 48_500)
+}
+
+test "there is no diagnosis when verified totals of many boxes disagree" with scenarios {
+  weekly_stubs = pay_stubs(List.filled_by(52, week => "week{week + 1}"), 900, 48_600)
+  (files, needs, blamed) =
+    each((monthly_stubs(), "48500 = 48000", "jan"), (weekly_stubs, "48600 = 46800", "week1"))
+
+  stdout = """
+    The form fails 1 of 2 checks:
+      w2: needs {needs}
+
+    Old checker, by the most-mentioned box:
+      Not a diagnosis: it blames {blamed},
+      but no values for just those boxes pass every check.
+
+    Search, for the smallest sets:
+      Complete: there is no diagnosis.
+      Whatever the unverified boxes hold, one of these checks fails: stubs, w2.
+
+    """
+
+  expect run_on(files.rules, files.entries) == CommandResult { exit_code: 1, stdout }
+}
+
+test "it's unfinished if there are too few steps to show that nothing works" with scenarios {
+  stdout = """
+    The form fails 1 of 2 checks:
+      w2: needs 48500 = 48000
+
+    Old checker, by the most-mentioned box:
+      UNFINISHED: it blames jan,
+      but the search for their values stopped at --max-steps.
+
+    Search, for the smallest sets:
+      UNFINISHED: the search stopped at --max-steps.
+      Nothing was found yet. A diagnosis needs at least 1 box.
+
+    """
+
+  files = monthly_stubs()
+  expect run_on(files.rules, files.entries, "rules form --max-steps 1")
+    == CommandResult { exit_code: 3, stdout }
+}
+
+// Both boxes have to rise, and they can share the rise in many ways.
+const tips_rules = "income: total = wages + tips\nw2: wages >= 50000\ntip_log: tips >= 1000\n"
+const tips_form = "wages = 49000\ntips = 900\ntotal = 53500 verified\n"
+
+test "it's unfinished if only a set beyond its limit works" with scenarios {
+  stdout = """
+    The form fails 3 of 3 checks:
+      income: needs 53500 = 49900
+      w2: needs 49000 >= 50000
+      tip_log: needs 900 >= 1000
+
+    Old checker, by the most-mentioned box:
+      Blame wages, tips. For example:
+        wages = 50800  # was 49000
+        tips = 2700  # was 900
+
+    Search, for the smallest sets:
+      UNFINISHED: the search stopped at --max-boxes.
+      No set of up to 1 box works.
+
+    """
+
+  expect run_on(tips_rules, tips_form, "rules form --max-boxes 1")
+    == CommandResult { exit_code: 3, stdout }
+}
