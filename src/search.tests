@@ -167,3 +167,31 @@ test "a contradiction is found even if it's longer than the largest set" {
 
   expect search(form, Limits { ..generous, max_boxes: 1 }).ending == :impossible([0, 1, 2, 3])
 }
+
+// Whether this many steps are enough to solve for all the unverified boxes at once.
+fn is_settled_within(form: Form, steps: Int) -> Bool {
+  boxes = List.filled_by(form.entries.size, box => BoxId(box))
+  var budget = Budget(steps)
+  unverified = boxes.filter(box => not form.entries[box].is_verified)
+  _ = Repairer(form).attempt(unverified, edit budget) catch _ { return false }
+  true
+}
+
+test "at any limits, it says that nothing works if --max-steps is enough to show just that" {
+  var rng = random.new(4), hopeless_forms = 0
+  for _ in 0..200 {
+    form = random_form(edit rng, 5, 4)
+    if smallest_sets(form, boxes => small_values_repair(form, boxes)) != [] { continue }
+    hopeless_forms += 1
+
+    var needed = 1
+    while not is_settled_within(form, needed) { needed += 1 }
+    for max_boxes in 1..=5 {
+      for max_steps in [needed, needed + rng.below(3 * needed)] {
+        expect search(form, Limits { ..generous, max_boxes, max_steps }).ending is :impossible(_)
+      }
+    }
+  }
+
+  expect hopeless_forms > 50
+}
