@@ -1,10 +1,6 @@
 # Notes
 
 ## Open questions
-- **Should a search that runs out of steps still look for a contradiction?** With two verified totals
-  of the same twelve boxes that disagree, it ends UNFINISHED and says that a diagnosis needs at least
-  6 boxes, though there is none. One more attempt, with steps of its own, would show that. But it
-  would go beyond `--max-steps`, and call a search complete that had run out, against rule 6.
 - **Should a rules file with no checks be refused?** Any form passes it, with exit code 0. So an empty
   file that's given by mistake looks like good news.
 
@@ -16,7 +12,7 @@
 4. A form that already passes gets no diagnosis.
 5. When the search calls a set the smallest, no smaller set can make the form pass. When it says that
    it's complete, no set of that size is missing, and when it says that nothing works, nothing does.
-6. A search that stopped early is labeled as unfinished.
+6. A search that stopped early, without showing that nothing works, is labeled UNFINISHED.
 
 ## Other rules
 - A line ends with LF or CR LF, as it does for the old module. A comment that runs on past any other
@@ -41,5 +37,9 @@
 - An old blame with no passing values is shown as "Not a diagnosis", with its boxes and no values.
 - The search for the old blame's values gets its own `--max-steps`, and the other limits don't apply
   to it. If the old module blames no box, there's no such search, so it's never unfinished.
+- If a limit stops the search with no set found, whether anything at all can work is a question with
+  its own `--max-steps`. If those show that nothing does, the search's section is "Complete: there
+  is no diagnosis". Otherwise it's UNFINISHED, at the limit that stopped the search.
+- If the old blame's search is unfinished, the exit code is 3, even when there is no diagnosis.
 - If no change to unverified boxes can work, the report names some checks that can't all pass. They
   may not be the fewest that can't.

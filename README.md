@@ -51,8 +51,9 @@ known so far.
 | `--max-sets N` | 20 | how many equally small sets are listed |
 | `--max-steps N` | 10000000 | the work of each search. The default takes about a second at most, and up to 500 MB on a huge form |
 
-If two verified totals disagree over many boxes, the steps can run out before the search sees that
-nothing works. `--max-boxes 1` gets there much sooner.
+If it stops with no set found, it gets `--max-steps` more to see whether anything at all can work. If
+those show that nothing can, as when two verified totals disagree, it says that there is no diagnosis
+instead.
 
 | Exit code | Meaning |
 |-|-|
@@ -70,7 +71,7 @@ nothing works. `--max-boxes 1` gets there much sooner.
   Whether a check passes is worked out exactly.
 - No set that's smaller than the search's can make the form pass, even if the search is unfinished.
   Its sets all have the size that it gives, and none is listed twice.
-- A complete list misses no set of that size. So a search that stopped short, at any limit, is never
+- A complete list misses no set of that size. So a list that was cut short, at any limit, is never
   called complete.
 - If there's no diagnosis, then one of the named checks fails whatever the unverified boxes hold.
 - If the search stops at `--max-boxes`, no set of up to that many boxes works. If it stops at
@@ -78,9 +79,10 @@ nothing works. `--max-boxes 1` gets there much sooner.
 - The search never blames a verified box.
 - The old blame's values are for exactly the boxes that it blamed. If it's "not a diagnosis", no
   values for just those boxes pass.
-- If either search runs out of steps, it's marked unfinished. The report then has the word
-  `UNFINISHED`, and once that's printed the exit code is 3. Any other report exits with 0 if the form
-  passes, and 1 if it fails.
+- If either search runs out of steps, it's marked unfinished, unless it's the search for sets, has
+  found none, and then shows that there is no diagnosis. A report with an unfinished search has the
+  word `UNFINISHED`, and once that's printed the exit code is 3. Any other report exits with 0 if the
+  form passes, and 1 if it fails.
 
 **Where the proofs stop.** They start from the form and the limits as they were read. All but the last
 end at the findings, before those are worded. They're about runs that give a report, so they don't say
@@ -102,6 +104,8 @@ report.
   puts its values into the form for the old checker, and checks each thing that it says.
 - That the search finishes, and finds values when there are some. It's compared with trying every
   value on small forms, and with plain arithmetic on payslips that have rates and real amounts.
+- That a form with no diagnosis is told so, whichever limit stops the search, if `--max-steps` is
+  enough to show just that.
 - That example values are the nearest to their entries, steps allowing, and that ties are in the
   form's order.
 - Exit codes 2 and 4, and the Python itself.

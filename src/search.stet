@@ -46,17 +46,22 @@ pub spec fn are_sets_of(form: Form, size: Int, repairs: [Changes]) -> Bool {
   }
 }
 
+// Whatever the unverified boxes hold, one of these checks fails.
+pub spec fn cannot_all_pass(form: Form, checks: [CheckId]) -> Bool {
+  every changes: Changes {
+    if spares_verified(form, changes) {
+      any check in checks { is_failed(form, changes, check) }
+    }
+  }
+}
+
 // What each ending tells the user.
 pub spec fn Ending.is_true(self, form: Form, size: Int, repairs: [Changes]) -> Bool {
   match self {
     :complete => not repairs.is_empty() and every changes: Changes {
       if is_sound(form, changes) and changes.size <= size { is_listed(changes, repairs) }
     }
-    :impossible(checks) => every changes: Changes {
-      if spares_verified(form, changes) {
-        any check in checks { is_failed(form, changes, check) }
-      }
-    }
+    :impossible(checks) => cannot_all_pass(form, checks)
     :unfinished(:boxes) => needs_at_least(form, size + 1)
     :unfinished(:sets) => any changes: Changes {
       is_sound(form, changes) and changes.size == size and not is_listed(changes, repairs)
@@ -99,11 +104,19 @@ pub fn find_smallest(form: Form, repairer: Repairer, limits: Limits) -> Outcome 
 
   // It keeps to its limits, and doesn't stop short of them.
   claim result.size <= limits.max_boxes and result.repairs.size <= limits.max_sets
+  claim before Budget.new(steps) { steps == limits.max_steps }
   claim if result.ending is :unfinished(:boxes) { result.size == limits.max_boxes }
   claim if result.ending is :unfinished(:sets) { result.repairs.size == limits.max_sets }
 
-  // If the steps run out anywhere, the outcome says that it's unfinished.
-  claim if result.ending is not :unfinished(_) { Budget.spend never failed }
+  // If the steps run out anywhere, the outcome says that it's unfinished, unless no set was found
+  // and it's then shown that nothing works.
+  claim if result.ending is not :unfinished(_) {
+    Budget.spend never failed
+      or (result.repairs.is_empty()
+        and result.ending is :impossible(checks)
+        and last find_contradiction returned some(shown)
+        and shown == checks)
+  }
 
   prove every changes: Changes {
     if is_sound(form, changes) { changes.size >= 1 }
@@ -112,17 +125,44 @@ pub fn find_smallest(form: Form, repairer: Repairer, limits: Limits) -> Outcome 
   }
 
   var search = Search { form, repairer, limits, budget: Budget(limits.max_steps) }
-  ending = search.run() catch e {
+  var ending = search.run() catch e {
     match e {
       Stop(stop) => stop.ending
       budget.OutOfSteps(_) => :unfinished(:steps)
     }
   }
 
+  if ending is :unfinished(_)
+      and search.repairs.is_empty()
+      and find_contradiction(form, repairer, limits.max_steps) is some(checks) {
+    ending = :impossible(checks)
+  }
+
   Outcome {
     size: search.size,
     repairs: search.repairs.sorted_by(changes => changes.keys()),
     ending,
+  }
+}
+
+// Returns checks that can't all pass, whatever the unverified boxes hold, if these steps can show
+// that. They're its own, since a search of such a form can spend any number on ever larger sets.
+fn find_contradiction(form: Form, repairer: Repairer, steps: Count) -> List<CheckId>? {
+  proved require repairer.form == form
+  claim if result is some(checks) { cannot_all_pass(form, checks) }
+  claim if result is not none { Budget.spend never failed }
+
+  boxes = List.filled_by(form.entries.size, box => BoxId(box))
+  unverified = boxes.filter(box => not form.entries[box].is_verified)
+  prove every box: BoxId {
+    if may_blame(form, box) { unverified.has(box) }
+  }
+
+  var budget = Budget(steps)
+  attempt = repairer.attempt(unverified, edit budget) catch _ { return none }
+  match attempt {
+    :blocked(checks) => checks
+    :repaired(_) => none
   }
 }
 
@@ -144,20 +184,8 @@ fn Search.run(edit self) -> Ending {
 
     @extend()
     if not @repairs.is_empty() { return :complete }
-    if @size >= @limits.max_boxes { break }
+    if @size >= @limits.max_boxes { return :unfinished(:boxes) }
     @size += 1
-  }
-
-  // Larger sets are out of bounds, but one more attempt can show that none of them would work.
-  unverified = List.filled_by(@form.entries.size, box => BoxId(box)).filter(box => @can_blame(box))
-  prove every box: BoxId {
-    if may_blame(@form, box) { unverified.has(box) }
-  }
-
-  attempt = @repairer.attempt(unverified, edit @budget) catch _ { return :unfinished(:boxes) }
-  match attempt {
-    :blocked(checks) => :impossible(checks)
-    :repaired(_) => :unfinished(:boxes)
   }
 }
 
