@@ -330,3 +330,24 @@ test "it's unfinished if only a set beyond its limit works" with scenarios {
   expect run_on(tips_rules, tips_form, "rules form --max-boxes 1")
     == CommandResult { exit_code: 3, stdout }
 }
+
+test "rules with no checks are refused, by the name that they were given" with scenarios {
+  name = each("rules", "2026.rules", "./rules")
+  rules = each("", "# Checks for 2026\n\n  # w2: wages = 52000\n", "\u{feff}", " \t\r\n")
+  path = name.trim_prefix("./")
+  scenarios.run(main, autostart: false, files: [(path, rules), ("form", "wages = 25000\n")], () => {
+    expect run_command("{name} form")
+      == CommandResult { exit_code: 2, stderr: "which-box: {name}: there are no checks\n" }
+  })
+}
+
+test "any other refusal comes before the one for no checks" with scenarios {
+  (rules, form, arguments, message) = each(
+    ("", "a = x", "rules form", "form:1: expected a whole number"),
+    ("", "a = 1", "rules missing", "missing: no such file or folder"),
+    ("\u{200b}", "a = 1", "rules form", "rules:1: remove the invisible character U+200B"),
+  )
+
+  expect run_on(rules, form, arguments)
+    == CommandResult { exit_code: 2, stderr: "which-box: {message}\n" }
+}
