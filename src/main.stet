@@ -57,6 +57,13 @@ fn run(options: Options) -> Exit {
       }
   }
 
+  // Exit code 0 means that the form was put to at least one check, and passed them all.
+  claim if succeeds and result.code == 0 {
+    last diagnosis.diagnose(form, _) returned _
+      and not form.checks.is_empty()
+      and forms.all_hold(form, Map())
+  }
+
   form = load_form(options)
   limits = Limits {
     max_boxes: options.max_boxes,

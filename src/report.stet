@@ -4,6 +4,8 @@ import ./forms { BoxId, Changes, Form }
 import ./search { Limit, Outcome }
 
 pub fn describe(form: Form, findings: Findings?) -> Text {
+  // No form is called passing unless it was put to a check.
+  proved require if findings is none { not form.checks.is_empty() }
   claim if findings is some(found) and stopped_early(found) { result.contains("UNFINISHED") }
 
   found = findings else return "The form passes every check. There is nothing to diagnose.\n"
