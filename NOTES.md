@@ -1,8 +1,7 @@
 # Notes
 
 ## Open questions
-- **Should a rules file with no checks be refused?** Any form passes it, with exit code 0. So an empty
-  file that's given by mistake looks like good news.
+None.
 
 ## Rules that must always hold
 1. Every diagnosis comes with whole-number values that pass all the checks, and the old checker
@@ -13,6 +12,7 @@
 5. When the search calls a set the smallest, no smaller set can make the form pass. When it says that
    it's complete, no set of that size is missing, and when it says that nothing works, nothing does.
 6. A search that stopped early, without showing that nothing works, is labeled UNFINISHED.
+7. No form is called passing unless it was put to at least one check.
 
 ## Other rules
 - A line ends with LF or CR LF, as it does for the old module. A comment that runs on past any other
@@ -25,6 +25,8 @@
 - A value may be negative, unless a check such as `tips >= 0` forbids it.
 - A box that's entered twice is refused, and so are two checks with one name. A box that no check
   mentions is allowed.
+- A rules file with no checks is refused with `NAME: there are no checks`. Any other refusal comes
+  first.
 - "Smallest" means fewest boxes. Larger sets aren't listed, and ties are in the form's order. If
   there are more than `--max-sets`, those listed are the first that were found.
 - Where the boxes could take several values, the example's largest change is as small as it can be,

@@ -29,8 +29,8 @@ Search, for the smallest sets:
   Complete: found 1 set of 2 boxes. No other set this small works.
 ```
 
-The first file has a named check on each line. A check compares two sums by `=`, `<=` or `>=`, and a
-sum adds and subtracts boxes, whole numbers and whole multiples of boxes.
+The first file has a named check on each line, and needs at least one. A check compares two sums by
+`=`, `<=` or `>=`, and a sum adds and subtracts boxes, whole numbers and whole multiples of boxes.
 
     income:   total_income = wages + interest
     gift_cap: 2 * gifts <= total_income - 100   # a comment
@@ -69,6 +69,7 @@ instead.
 **Proved,** for every form, and for whole numbers of any size:
 - A form that passes every check gets no diagnosis, and one that fails any is never called passing.
   Whether a check passes is worked out exactly.
+- No form is called passing unless it was put to at least one check.
 - No set that's smaller than the search's can make the form pass, even if the search is unfinished.
   Its sets all have the size that it gives, and none is listed twice.
 - A complete list misses no set of that size. So a list that was cut short, at any limit, is never

@@ -36,7 +36,8 @@ fn read_file(file: cli.File) -> Text {
 }
 
 fn load_form(options: Options) -> Form {
-  reading.read_form(read_file(options.rules), read_file(options.form)) catch reading.Mistake(e) {
+  (rules_text, form_text) = (read_file(options.rules), read_file(options.form))
+  form = reading.read_form(rules_text, form_text) catch reading.Mistake(e) {
     file = match e.source {
       :rules => options.rules
       :form => options.form
@@ -44,6 +45,12 @@ fn load_form(options: Options) -> Form {
 
     fail Failure { exit: :bad_input, message: "{file}:{e.line}: {e.message}" }
   }
+
+  if form.checks.is_empty() {
+    fail Failure { exit: :bad_input, message: "{options.rules}: there are no checks" }
+  }
+
+  form
 }
 
 fn run(options: Options) -> Exit {

@@ -16,7 +16,7 @@ fn run_on(rules: Str, form: Str, arguments: Str = "rules form") -> CommandResult
 }
 
 test "a form that passes gets no diagnosis" with scenarios {
-  expect run_on(each("", "c: a = 1"), "a = 1")
+  expect run_on("c: a = 1", "a = 1")
     == CommandResult { stdout: "The form passes every check. There is nothing to diagnose.\n" }
 }
 
@@ -174,7 +174,7 @@ test "an empty blame needs no search, so it doesn't leave a complete report unfi
 
 test "a limit of 0 is refused" with scenarios {
   option = each("--max-boxes", "--max-sets", "--max-steps")
-  expect run_on("", "", "rules form {option} 0").exit_code == 2
+  expect run_on("c: a = 1", "a = 1", "rules form {option} 0").exit_code == 2
 }
 
 test "nothing is reported if the old checker disagrees" with scenarios {
