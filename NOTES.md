@@ -36,6 +36,7 @@ None.
 - legacy/formcheck.py is the old module, and it has no time limit.
 - The old module passes over verified boxes, and breaks a tie by the form's order. If it blames a box
   that needn't change, that box's example is marked "as entered".
+- The old blame is shown in the order that the old module blamed.
 - An old blame with no passing values is shown as "Not a diagnosis", with its boxes and no values.
 - The search for the old blame's values gets its own `--max-steps`, and the other limits don't apply
   to it. If the old module blames no box, there's no such search, so it's never unfinished.

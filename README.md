@@ -100,7 +100,7 @@ report.
 **Only tested:**
 - Reading the files and the options. Generated forms and rules read back as they were written, no
   kind of line break hides a line, and the old checker can read the rules that are accepted.
-- That the boxes shown as the old blame are the ones that the Python named.
+- That the boxes shown as the old blame are the ones that the Python named, in its order.
 - The report's words and numbers. For 600 drawn forms and limits, a test reads the printed report,
   puts its values into the form for the old checker, and checks each thing that it says.
 - That the search finishes, and finds values when there are some. It's compared with trying every

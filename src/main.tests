@@ -351,3 +351,30 @@ test "any other refusal comes before the one for no checks" with scenarios {
   expect run_on(rules, form, arguments)
     == CommandResult { exit_code: 2, stderr: "which-box: {message}\n" }
 }
+
+test "the old blame is in the old module's order, and the search's is in the form's"
+    with scenarios {
+  stdout = """
+    The form fails 3 of 3 checks:
+      gift_cap: needs 4000 <= 1000
+      w2: needs 25000 = 52000
+      income: needs 52300 = 25300
+
+    Old checker, by the most-mentioned box:
+      Blame wages, gifts. For example:
+        wages = 52000  # was 25000
+        gifts = 1000  # was 4000
+
+    Search, for the smallest sets:
+      Blame gifts, wages. For example:
+        gifts = 1000  # was 4000
+        wages = 52000  # was 25000
+      Complete: found 1 set of 2 boxes. No other set this small works.
+
+    """
+
+  expect run_on(
+    "gift_cap: gifts <= 1000\nw2: wages = w2_wages\nincome: total = wages + 300\n",
+    "gifts = 4000\nwages = 25000\nw2_wages = 52000 verified\ntotal = 52300 verified\n",
+  ) == CommandResult { exit_code: 1, stdout }
+}

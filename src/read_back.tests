@@ -17,6 +17,7 @@ pub type Statement =
   | old_works
   | old_cannot_work
   | old_unfinished
+  | old_not_in_form_order
   | complete
   | one_impossible_check
   | several_impossible_checks
@@ -50,10 +51,20 @@ fn counted(count: Int, one: Str, several: Str) -> Text {
   "{count} {if count == 1 { one } else { several }}"
 }
 
+fn Reader.box_named(self, name: Str) -> BoxId {
+  BoxId(@form.entries.find_where(entry => entry.name == name) else panic("no box is {name}"))
+}
+
 fn Reader.boxes_named(self, names: Str) -> List<BoxId> {
-  names.split_text(", ").map(name => {
-    BoxId(@form.entries.find_where(entry => entry.name == name) else panic("no box is {name}"))
-  })
+  names.split_text(", ").map(name => @box_named(name))
+}
+
+// Asks the Python itself, since a slip in `old_checker.blame` would be in the report too.
+fn Reader.old_blame(self) -> List<BoxId> {
+  values = old_checker.values_after(@form, Map())
+  verified = @form.entries.filter(entry => entry.is_verified).map(entry => entry.name)
+  :ok(names) = OldChecker.blame(@form.rules_text, values, verified) else panic("the Python failed")
+  names.map(name => @box_named(name))
 }
 
 fn Reader.check_failures(self, lines: [Str]) {
@@ -102,7 +113,8 @@ fn Reader.check_example(edit self, lines: [Str]) -> List<BoxId>? {
 fn Reader.check_old_section(edit self, section: [Str]) {
   expect section[0] == "Old checker, by the most-mentioned box:"
   lines = section[1..]
-  blamed = old_checker.blame(@form)
+  blamed = @old_blame()
+  if not blamed.is_sorted() { @said.add(:old_not_in_form_order) }
   if @check_example(lines) is some(boxes) {
     expect boxes == blamed and lines.size == 1 + boxes.size
     @said.add(:old_works)
