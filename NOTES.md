@@ -30,9 +30,9 @@ None.
 - "Smallest" means fewest boxes. Larger sets aren't listed, and ties are in the form's order. If
   there are more than `--max-sets`, those listed are the first that were found.
 - Where the boxes could take several values, the example's largest change is as small as it can be,
-  and no box could be nearer its entry without another being farther. The examples share their own
-  `--max-steps` for this, up to 10 million. One that runs out still passes, but may be far from the
-  entries, and isn't marked. For a single box it's always the nearest.
+  and no box could be nearer its entry without another being farther. That goes for the old blame's
+  too. The examples share their own `--max-steps` for this, up to 10 million. One that runs out still
+  passes, but may be far from the entries, and isn't marked. For a single box it's always the nearest.
 - legacy/formcheck.py is the old module, and it has no time limit.
 - The old module passes over verified boxes, and breaks a tie by the form's order. If it blames a box
   that needn't change, that box's example is marked "as entered".

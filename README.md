@@ -107,6 +107,6 @@ report.
   value on small forms, and with plain arithmetic on payslips that have rates and real amounts.
 - That a form with no diagnosis is told so, whichever limit stops the search, if `--max-steps` is
   enough to show just that.
-- That example values are the nearest to their entries, steps allowing, and that ties are in the
-  form's order.
+- That example values, the old blame's and the search's, are the nearest to their entries, steps
+  allowing, and that ties are in the form's order.
 - Exit codes 2 and 4, and the Python itself.

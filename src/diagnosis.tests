@@ -41,11 +41,17 @@ test "running out of steps doesn't count against the old blame" {
   expect findings.old_verdict == :unfinished and not findings.is_finished()
 }
 
-// Three boxes are each within 3 of values that pass, and the checks tie them together.
-fn nearly_right_form(edit rng: random.Rng) -> Form {
+// Three boxes are each within 3 of values that pass, and the checks tie them together. Those checks
+// mention every box, so the old module blames only one, unless each typo fails a limit of its own.
+fn nearly_right_form(edit rng: random.Rng, has_own_limits: Bool = false) -> Form {
   right = List.filled_by(3, _ => rng.below(10_000))
   var rules = "", entries = ""
-  for box, amount in right { entries.add("b{box} = {amount + rng.between(-3, 3)}\n") }
+  for box, amount in right {
+    entered = amount + rng.between(-3, 3)
+    entries.add("b{box} = {entered}\n")
+    if has_own_limits and entered < amount { rules.add("own{box}: b{box} >= {entered + 1}\n") }
+    if has_own_limits and entered > amount { rules.add("own{box}: b{box} <= {entered - 1}\n") }
+  }
 
   scale = [1, 3, 30, 1000][rng.below(4)]
   for index in 0..rng.between(1, 3) {
@@ -97,6 +103,19 @@ test "no values for an example's boxes have a smaller largest change, or are nea
     if findings.old_verdict is :works(changes) { examples.push(changes) }
     for example in examples { expect_nothing_nearer(form, example) }
     of_several_boxes += examples.count(example => example.size > 1)
+  }
+
+  expect of_several_boxes > 100
+}
+
+test "the old blame's example is just as near when it has several boxes" {
+  var rng = random.new(2), of_several_boxes = 0
+  for _ in 0..200 {
+    form = nearly_right_form(edit rng, has_own_limits: true)
+    findings = diagnose(form, Limits { ..generous, max_steps: 10_000_000 }) else continue
+    :works(example) = findings.old_verdict else panic("it blames every typo")
+    expect_nothing_nearer(form, example)
+    if example.size > 1 { of_several_boxes += 1 }
   }
 
   expect of_several_boxes > 100

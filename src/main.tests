@@ -378,3 +378,26 @@ test "the old blame is in the old module's order, and the search's is in the for
     "gifts = 4000\nwages = 25000\nw2_wages = 52000 verified\ntotal = 52300 verified\n",
   ) == CommandResult { exit_code: 1, stdout }
 }
+
+test "the old blame's example is as near its entries as the search's" with scenarios {
+  stdout = """
+    The form fails 3 of 3 checks:
+      income: needs 53500 = 49900
+      w2: needs 49000 >= 50000
+      tip_log: needs 900 >= 1000
+
+    Old checker, by the most-mentioned box:
+      Blame wages, tips. For example:
+        wages = 50800  # was 49000
+        tips = 2700  # was 900
+
+    Search, for the smallest sets:
+      Blame wages, tips. For example:
+        wages = 50800  # was 49000
+        tips = 2700  # was 900
+      Complete: found 1 set of 2 boxes. No other set this small works.
+
+    """
+
+  expect run_on(tips_rules, tips_form) == CommandResult { exit_code: 1, stdout }
+}
