@@ -49,7 +49,7 @@ known so far.
 |-|-|-|
 | `--max-boxes N` | 6 | the size of a set, up to 1,000 |
 | `--max-sets N` | 20 | how many equally small sets are listed |
-| `--max-steps N` | 10000000 | the work of each search. The default takes about a second at most, and up to 500 MB on a huge form |
+| `--max-steps N` | 10000000 | the work of each search. The default takes a second or two at most, and up to 800 MB on a huge form |
 
 If it stops with no set found, it gets `--max-steps` more to see whether anything at all can work. If
 those show that nothing can, as when two verified totals disagree, it says that there is no diagnosis

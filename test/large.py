@@ -41,6 +41,15 @@ def typos_in_a_large_grid():
     assert {box: int(value) for box, value in re.findall(r"(\w+) = (\d+)", report)} == truth, report
 
 
+def verified_totals_that_disagree():
+    """The search runs out of steps before it has tried each of these 10,000 boxes alone."""
+    stubs = {f"stub{index}": 9 for index in range(10_000)}
+    totals = {"year_pay": 90_000, "w2_wages": 90_500}
+    rules = [f"{total} = {' + '.join(stubs)}" for total in totals]
+    code, report = run(rules + [f"{stub} >= 0" for stub in stubs], stubs | totals, verified=totals)
+    assert code == 1 and report.endswith("one of these checks fails: c0, c1.\n"), report
+
+
 def too_many_sets_to_try():
     """This is the vertex cover problem, on a graph with 200 nodes."""
     rng = random.Random(2)
@@ -63,5 +72,6 @@ def too_many_limits_to_solve():
 
 
 typos_in_a_large_grid()
+verified_totals_that_disagree()
 too_many_sets_to_try()
 too_many_limits_to_solve()
