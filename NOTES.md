@@ -4,15 +4,17 @@
 None.
 
 ## Rules that must always hold
-1. Every diagnosis comes with whole-number values that pass all the checks, and the old checker
-   accepts them.
+1. Every diagnosis comes with whole-number values that pass all the checks by exact arithmetic, and
+   the old checker accepts them.
 2. Those values change only the boxes that the diagnosis names.
 3. A box that's marked verified is never blamed.
 4. A form that already passes gets no diagnosis.
 5. When the search calls a set the smallest, no smaller set can make the form pass. When it says that
    it's complete, no set of that size is missing, and when it says that nothing works, nothing does.
+   That includes fixes that change which sum a `min` or `max` takes, or how a percentage rounds.
 6. A search that stopped early, without showing that nothing works, is labeled UNFINISHED.
 7. No form is called passing unless it was put to at least one check.
+8. No rules can keep a search going past `--max-steps`. Work on `min`, `max` and `percent` counts.
 
 ## Other rules
 - A line ends with LF or CR LF, as it does for the old module. A comment that runs on past any other
@@ -22,6 +24,10 @@ None.
 - A name starts with an ASCII letter, and goes on with letters, digits and underscores. Case matters.
 - A number in a file is plain digits, with no commas or cents, and has to fit in 64 bits. Sums and
   example values can be of any size, so an example beyond 64 bits can't be pasted into the form.
+- `min` and `max` take exactly two sums. `percent` takes a rate from 0 to 1000, with up to four
+  decimals, and one sum. It rounds by itself, with a half going away from zero. They nest 20 deep.
+- Those three words are special only in lower case and before `(`. A comma always separates, so
+  `min(10,000)` is the smaller of 10 and 0.
 - A value may be negative, unless a check such as `tips >= 0` forbids it.
 - A box that's entered twice is refused, and so are two checks with one name. A box that no check
   mentions is allowed.
@@ -32,10 +38,16 @@ None.
 - Where the boxes could take several values, the example's largest change is as small as it can be,
   and no box could be nearer its entry without another being farther. That goes for the old blame's
   too. The examples share their own `--max-steps` for this, up to 10 million. One that runs out still
-  passes, but may be far from the entries, and isn't marked. For a single box it's always the nearest.
+  passes, but may be far from the entries, and isn't marked.
+- For a single box the example is always the nearest, over all the ranges that work. So finding it
+  is part of the search's own steps, and a search that can't afford it is UNFINISHED.
+- Of two equally near values for a box, the example has the larger. In a set of several, the boxes
+  get that choice in the order that they're shown.
 - legacy/formcheck.py is the old module, and it has no time limit.
 - The old module passes over verified boxes, and breaks a tie by the form's order. If it blames a box
   that needn't change, that box's example is marked "as entered".
+- To the old module, a failed check mentions each box that's written anywhere in it, once, even in
+  the sum that a `min` or `max` didn't take.
 - The old blame is shown in the order that the old module blamed.
 - An old blame with no passing values is shown as "Not a diagnosis", with its boxes and no values.
 - The search for the old blame's values gets its own `--max-steps`, and the other limits don't apply
