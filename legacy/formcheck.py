@@ -4,6 +4,7 @@ It evaluates sums and limits, written one to a line:
 
     income: total = wages + interest
     gift_cap: 2 * gifts <= total    # a comment
+    medical: allowed = max(0, min(bills, 9000) - percent(7.5, total))
 
 and explains failures by blaming the most-mentioned box.
 """
@@ -12,12 +13,18 @@ import operator
 import re
 from collections import Counter, namedtuple
 
-# Each side is a list of (factor, box) pairs, where the box of a plain number is None.
+# Each side is a sum, which is a list of (factor, operand) pairs. An operand is the name of a box, a
+# Call, or None for a plain number.
 Check = namedtuple("Check", "name left compare right")
+
+# A min, max or percent. Its value is the function of its sums' totals.
+Call = namedtuple("Call", "function sums")
 
 _COMPARISONS = {"=": operator.eq, "<=": operator.le, ">=": operator.ge}
 _CHECK = re.compile(r"(\w+):([^<>=]+)(<=|>=|=)([^<>=]+)")
-_TERM = re.compile(r"([+-]?)(?:(?:(\d+)\*)?([A-Za-z]\w*)|(\d+))")
+_TERM = re.compile(r"([+-]?)(?:(?:(\d+)\*)?([A-Za-z]\w*)(\(?)|(\d+))")
+_RATE = re.compile(r"(\d+)(?:\.(\d{1,4}))?,")
+_MAX_DEPTH = 20
 
 
 def parse_rules(text):
@@ -36,18 +43,82 @@ def parse_rules(text):
 
 
 def _parse_side(text):
-    terms = []
-    for part in re.split(r"(?<=.)(?=[+-])", text):
-        match = _TERM.fullmatch(part)
-        if not match:
-            raise ValueError(f"not a term: {part}")
-        sign, factor, box, number = match.groups()
-        terms.append((int(sign + (factor or number or "1")), box))
+    terms, end = _parse_sum(text, 0, 0)
+    if end < len(text):
+        raise ValueError(f"not a term: {text[end:]}")
     return terms
 
 
+def _parse_sum(text, at, depth):
+    """Returns the sum that starts at `at`, inside `depth` calls, and where it ends."""
+    terms = []
+    while not terms or text.startswith(("+", "-"), at):
+        match = _TERM.match(text, at)
+        if not match:
+            raise ValueError(f"not a term: {text[at:]}")
+        sign, factor, operand, bracket, number = match.groups()
+        at = match.end()
+        if bracket:
+            operand, at = _parse_call(operand, text, at, depth + 1)
+        terms.append((int(sign + (factor or number or "1")), operand))
+    return terms, at
+
+
+def _parse_call(word, text, at, depth):
+    """Returns the call whose opening bracket is just before `at`, and where it ends."""
+    if depth > _MAX_DEPTH:
+        raise ValueError(f"nested too deep: {text}")
+    if word in ("min", "max"):
+        function, endings = min if word == "min" else max, ",)"
+    elif word == "percent" and (rate := _RATE.match(text, at)):
+        function, endings, at = _percent(*rate.groups("")), ")", rate.end()
+    else:
+        raise ValueError(f"not a term: {word}({text[at:]}")
+    sums = []
+    for ending in endings:
+        terms, at = _parse_sum(text, at, depth)
+        if not text.startswith(ending, at):
+            raise ValueError(f"{word} is missing a {ending} in {text}")
+        sums.append(terms)
+        at += 1
+    return Call(function, sums), at
+
+
+def _percent(whole, decimals):
+    """Returns a function that takes this percentage, and rounds a half away from zero."""
+    numerator, denominator = int(whole + decimals), 100 * 10 ** len(decimals)
+    if numerator > 10 * denominator:
+        raise ValueError(f"a rate above 1000: {whole}.{decimals}")
+
+    def share(amount):
+        size, rest = divmod(abs(amount) * numerator, denominator)
+        if 2 * rest >= denominator:
+            size += 1
+        return -size if amount < 0 else size
+
+    return share
+
+
 def _total(terms, values):
-    return sum(factor if box is None else factor * values[box] for factor, box in terms)
+    total = 0
+    for factor, operand in terms:
+        if operand is None:
+            total += factor
+        elif type(operand) is str:
+            total += factor * values[operand]
+        else:
+            total += factor * operand.function(*(_total(inner, values) for inner in operand.sums))
+    return total
+
+
+def _boxes(terms):
+    """Yields each box that's written anywhere in a sum."""
+    for _, operand in terms:
+        if type(operand) is str:
+            yield operand
+        elif operand is not None:
+            for inner in operand.sums:
+                yield from _boxes(inner)
 
 
 def failed_checks(checks, values):
@@ -66,7 +137,7 @@ def blame(checks, values, verified):
     """
     position = {box: index for index, box in enumerate(values)}
     failures = [
-        {box for _, box in check.left + check.right if box is not None and box not in verified}
+        {box for box in _boxes(check.left + check.right) if box not in verified}
         for check in failed_checks(checks, values)
     ]
     blamed = []

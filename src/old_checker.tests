@@ -60,3 +60,49 @@ test "blame for a verified box or an unknown one is refused" {
   OldChecker.blame.answer_next(:ok([each("a", "z")]))
   expect blame(read_form("c: a = b", "a = 1 verified\nb = 2")) fails Fault { .. }
 }
+
+// Has rules that only the old checker has read.
+fn with_rules(rules: Str, entries: Str) -> Form {
+  Form { ..read_form("", entries), rules_text: rules }
+}
+
+test "it works out min, max and percent" {
+  (term, value) = each(
+    ("min(a, 7 - b)", 5),
+    ("max(a, 7 - b)", 9),
+    ("1 - 2 * max (min, min(-a, b))", -5),
+    ("percent(50, a)", 3),
+    ("percent(50, -a)", -3),
+    ("percent(49.9999, a) + percent(49.9999, a)", 4),
+    ("percent(1.15, 3000)", 35),
+    ("percent(0, a) + percent(1000.0000, b)", -20),
+    ("percent(50, 9223372036854775807)", 4611686018427387904),
+  )
+
+  form =
+    with_rules("right: {term} = {value}\nwrong: {value + 1} = {term}", "a = 5\nb = -2\nmin = 3")
+  expect failed_checks(form, Map()) == ["wrong"]
+}
+
+test "it refuses a term that's badly written" {
+  too_deep = "min(1, ".repeat(21) + "1" + ")".repeat(21)
+  term = each(
+    "sum(a, a)",
+    "min(a)",
+    "min(a, 10,000)",
+    "max(a, a",
+    "(a)",
+    "percent(a, 5)",
+    "percent(1.23456, a)",
+    "percent(1000.0001, a)",
+    too_deep[..],
+  )
+
+  expect failed_checks(with_rules("c: a = {term}", "a = 1"), Map()) fails Fault { .. }
+}
+
+test "a check mentions each box in it once, even in the sum that wasn't chosen" {
+  entries = "a = 1\nb = 2\nc = 900"
+  expect blame(with_rules("p: 0 = min(a, c)\nq: 0 = min(b, percent(5, c))", entries)) == [2]
+  expect blame(with_rules("p: b = max(c, c + min(c, c))", entries)) == [1]
+}
