@@ -112,6 +112,18 @@ pub fn Linear.plus(take self, other: Linear) -> Linear {
   Linear(@multiples + other.multiples, @constant.add(other.constant))
 }
 
+pub fn Linear.minus(take self, other: Linear) -> Linear {
+  claim every point: Point { result.at(point) == @at(point) - other.at(point) }
+
+  @plus(other.negated())
+}
+
+pub fn Linear.negated(self) -> Linear {
+  claim every point: Point { result.at(point) == -@at(point) }
+
+  @times(Integer.from_int(-1))
+}
+
 pub fn Linear.minus_constant(self, amount: Integer) -> Linear {
   claim every point: Point { result.at(point) == @at(point) - amount.value() }
 

@@ -36,7 +36,7 @@ pub spec fn Trial.meets_all(self, conditions: [Condition]) -> Bool {
   every condition in conditions { @meets(condition) }
 }
 
-spec fn all_hold_at(conditions: [Condition], point: Point) -> Bool {
+pub spec fn all_hold_at(conditions: [Condition], point: Point) -> Bool {
   every condition in conditions { condition.holds_at(point) }
 }
 
@@ -197,7 +197,7 @@ fn Condition.implies(self, other: Condition) -> Bool {
   @sum.constant.compare(other.sum.constant) <= 0
 }
 
-fn union(take origins: List<Size>, more: [Size]) -> List<Size> {
+pub fn union(take origins: List<Size>, more: [Size]) -> List<Size> {
   claim every trial: Trial {
     waives(trial.waived, result) == (waives(trial.waived, origins) or waives(trial.waived, more))
   }
