@@ -55,7 +55,8 @@ fn solve_cases(
 
   var origins = List<Size>()
   for side in [is_negative, not is_negative] {
-    found = solve_cases(conditions + wrong.side(side, origin), derived, origin + 1, edit budget)
+    found =
+      solve_cases(copy conditions + wrong.side(side, origin), derived, origin + 1, edit budget)
     :contradiction(more) = found else return found
 
     // A contradiction that owes nothing to this case holds in the other one too. Trying that would

@@ -1,14 +1,22 @@
 // A filled-in form, its checks, and what it means to pass them. Sums are worked out in integers of
 // any size, as they are in Python, so none can overflow.
 import big { Integer }
+import ./percent { Rate, exact_share }
 
 pub data Entry { name: Text, amount: Int, is_verified: Bool }
 
 // A box's position among the form's entries.
 pub type BoxId = Size
 
-// A multiple of a box, or a plain number if it has no box.
-pub data Term { factor: Int, box: BoxId? }
+// A plain number is a multiple of `one`.
+pub data Term { factor: Int, operand: Operand }
+
+pub type Operand =
+  | one
+  | box(BoxId)
+  | smaller(List<Term>, List<Term>)
+  | larger(List<Term>, List<Term>)
+  | percent(Rate, List<Term>)
 
 pub table Relation | symbol: Str {
   equal            | "="
@@ -29,12 +37,18 @@ pub spec fn amount_after(form: Form, changes: Changes, box: BoxId) -> Int {
   if form.entries.get(box) is some(entry) { entry.amount } else { 0 }
 }
 
-pub spec fn exact_term(form: Form, changes: Changes, term: Term) -> Int {
-  if term.box is some(box) { amount_after(form, changes, box) * term.factor } else { term.factor }
+pub spec fn exact_operand(form: Form, changes: Changes, operand: Operand) -> Int {
+  match operand {
+    :one => 1
+    :box(box) => amount_after(form, changes, box)
+    :smaller(a, b) => min(exact_total(form, changes, a), exact_total(form, changes, b))
+    :larger(a, b) => max(exact_total(form, changes, a), exact_total(form, changes, b))
+    :percent(rate, terms) => exact_share(rate, exact_total(form, changes, terms))
+  }
 }
 
 pub spec fn exact_total(form: Form, changes: Changes, terms: [Term]) -> Int {
-  terms.sum(term => exact_term(form, changes, term))
+  terms.sum(term => exact_operand(form, changes, term.operand) * term.factor)
 }
 
 // Says in plain arithmetic that a check holds once the changes are made.
@@ -85,13 +99,28 @@ pub fn Form.total(self, changes: Changes, terms: [Term]) -> Integer {
 
   var total = Integer.from_int(0)
   for term in terms {
-    total = match term.box {
-      some(box) => total.add(@amount(changes, box).mul_int(term.factor))
-      none => total.add_int(term.factor)
-    }
+    total = total.add(@value(changes, term.operand).mul_int(term.factor))
   }
 
   total
+}
+
+fn Form.value(self, changes: Changes, operand: Operand) -> Integer {
+  claim result.value() == exact_operand(self, changes, operand)
+
+  match operand {
+    :one => Integer.from_int(1)
+    :box(box) => @amount(changes, box)
+    :smaller(first, second) => {
+      (a, b) = (@total(changes, first), @total(changes, second))
+      if a.compare(b) <= 0 { a } else { b }
+    }
+    :larger(first, second) => {
+      (a, b) = (@total(changes, first), @total(changes, second))
+      if a.compare(b) >= 0 { a } else { b }
+    }
+    :percent(rate, terms) => percent.share(rate, @total(changes, terms))
+  }
 }
 
 pub fn Form.passes_check(self, changes: Changes, check: Check) -> Bool {

@@ -106,6 +106,18 @@ pub fn Linear.without(self, unknown: Unknown) -> Linear {
   Linear { multiples: @multiples.filter(each => each.unknown != unknown), constant: @constant }
 }
 
+// Returns the sum as it is while every other unknown is 0.
+pub fn Linear.only(self, unknowns: Set<Unknown>) -> Linear {
+  claim result.constant == @constant
+  claim every point: Point {
+    if every each in @multiples { unknowns.has(each.unknown) or point.at(each.unknown) == 0 } {
+      result.at(point) == @at(point)
+    }
+  }
+
+  Linear { multiples: @multiples.filter(each => unknowns.has(each.unknown)), constant: @constant }
+}
+
 pub fn Linear.plus(take self, other: Linear) -> Linear {
   claim every point: Point { result.at(point) == @at(point) + other.at(point) }
 

@@ -2,27 +2,23 @@
 // together, a small value for one can force a huge value on the next.
 import big { Integer }
 import ./budget { Budget }
+import ./cases { System }
 import ./linear { Linear, Multiple, Unknown, Values }
 import ./solver { Condition }
 
 // Makes the largest value as small as it can be, and then each one in turn, without letting another
 // grow. `values` meets the conditions throughout, so it's still a solution if the steps run out.
-pub fn improve(
-  conditions: List<Condition>,
-  unknowns: [Unknown],
-  edit values: Values,
-  edit budget: Budget,
-) {
-  shrink(Set.of(unknowns), conditions, unknowns, edit values, edit budget)
+pub fn improve(system: System, unknowns: [Unknown], edit values: Values, edit budget: Budget) {
+  shrink(Set.of(unknowns), system, unknowns, edit values, edit budget)
   for unknown in unknowns {
-    shrink(Set.of([unknown]), conditions, unknowns, edit values, edit budget)
+    shrink(Set.of([unknown]), system, unknowns, edit values, edit budget)
   }
 }
 
 // Finds the lowest cap on the group's values, by bisection.
 fn shrink(
   group: Set<Unknown>,
-  conditions: List<Condition>,
+  system: System,
   unknowns: [Unknown],
   edit values: Values,
   edit budget: Budget,
@@ -36,7 +32,7 @@ fn shrink(
       within(unknown, if group.has(unknown) { cap } else { size_of(unknown, values) })
     })
 
-    match solver.solve(conditions + caps, edit budget) {
+    match cases.solve(System { ..system, conditions: system.conditions + caps }, edit budget) {
       :solved(nearer) => {
         values = nearer
         high = largest_size(group, values)

@@ -110,12 +110,12 @@ fn read_term(edit input: Scanner, is_negative: Bool, boxes: Map<Text, BoxId>) ->
   var factor = if is_negative { -1 } else { 1 }
   if input.skip_to_token() is some(next) and next.is_digit() {
     factor = read_number(edit input, if is_negative { "-" } else { "" })
-    if not input.eat_token("*") { return Term { factor, box: none } }
+    if not input.eat_token("*") { return Term { factor, operand: :one } }
   }
 
   name = read_name(edit input, "the name of a box")
   box = boxes.get(name) else fail input.error("the form has no box named {name}")
-  Term { factor, box }
+  Term { factor, operand: :box(box) }
 }
 
 fn read_name(edit input: Scanner, what: Str) -> Text {

@@ -18,9 +18,9 @@ test "entries and checks are read, around comments and blank lines" {
   expect form.checks == [
     Check {
       name: "cap",
-      left: [Term { factor: -2, box: 0 }, Term { factor: 7, box: none }],
+      left: [Term { factor: -2, operand: :box(0) }, Term { factor: 7, operand: :one }],
       relation: :at_least,
-      right: [Term { factor: 1, box: 1 }, Term { factor: -3, box: none }],
+      right: [Term { factor: 1, operand: :box(1) }, Term { factor: -3, operand: :one }],
     },
   ]
 }
@@ -94,7 +94,10 @@ fn written(sum: WrittenSum, gap: Str) -> Text {
 }
 
 fn terms_of(sum: WrittenSum) -> List<Term> {
-  sum.map(term => Term { factor: term.factor, box: term.box.map(box => BoxId(box)) })
+  sum.map(term => Term {
+    factor: term.factor,
+    operand: if term.box is some(box) { :box(box) } else { :one },
+  })
 }
 
 // The proofs start from the form as it was read, so they can't see a mistake in reading it.

@@ -53,3 +53,26 @@ test "however few steps there are for making an example nearer, it still passes"
 
   expect seen.keys() == ["1173, 447", "1209, 338"]
 }
+
+// Says that box 0 is 2,000, or else half of box 1 if that's smaller.
+fn capped_half(entries: Str) -> Form {
+  half = forms.Term {
+    factor: 1,
+    operand: :percent(500_000, [forms.Term { factor: 1, operand: :box(1) }]),
+  }
+
+  right = forms.Term {
+    factor: 1,
+    operand: :smaller([half], [forms.Term { factor: 2000, operand: :one }]),
+  }
+
+  form = read_form("c: credit = 0", entries)
+  Form { ..form, checks: [Check { ..form.checks[0], right: [right] }] }
+}
+
+test "a repair may move a min to its other sum" {
+  form = capped_half("credit = 700\ntax = 9000")
+  expect not form.passes(Map())
+  expect attempt_on(form, [1]) is :repaired(changes) and changes[1].to_int() == 1400
+  expect attempt_on(capped_half("credit = 2001\ntax = 9000"), [1]) == :blocked([0])
+}
