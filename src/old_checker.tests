@@ -31,7 +31,7 @@ fn expect_refused_or_agreed(rules: Str) {
 }
 
 test "it can read any rules that this program accepts, with any character added anywhere" {
-  rules = "c: 2 * a >= b\n\nd: a = 1"
+  rules = each("c: 2 * a >= b\n\nd: a = 1", "c:min(a,percent(7.5,b))=0")
   for code in u32(0)..0x10000 {
     c = Char.of(code) else continue
     for at in 0..=rules.size { expect_refused_or_agreed("{rules[..at]}{c}{rules[at..]}") }
@@ -39,7 +39,7 @@ test "it can read any rules that this program accepts, with any character added 
 }
 
 test "it can read them with any character repeated many times" {
-  rules = "c: 2 * a >= b - 1 # why\n"
+  rules = each("c: 2 * a >= b - 1 # why\n", "c:max(b,percent(7.5,a))=0")
   at = each(0..rules.size)
   expect_refused_or_agreed("{rules[..at]}{each("0", " ", "a", "\n").repeat(5000)}{rules[at..]}")
 }

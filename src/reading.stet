@@ -2,14 +2,20 @@
 //
 //   An entry:  wages = 52000 verified
 //   A check:   income: total = wages + interest - 2 * allowance
+//   Another:   medical: allowed = max(0, bills - percent(7.5, agi))
 import scan { Scanner }
 import unicode
-import ./forms { BoxId, Check, Entry, Form, Relation, Term }
+import ./forms { BoxId, Check, Entry, Form, Operand, Relation, Term }
+import ./percent { Rate }
 
 pub type Source = rules | form
 pub data Mistake { source: Source, line: Int, message: Text }
 
+const max_nesting = 20
+const stray_bracket = "a ( has to follow min, max or percent"
+
 const digits = ascii_set("0123456789")
+const rate_bytes = ascii_set("0123456789.")
 const name_bytes = ascii_set_where(c => c is 'a'..='z' | 'A'..='Z' | '0'..='9' | '_')
 
 pub fn read_form(rules_text: Str, form_text: Str) -> Form {
@@ -81,9 +87,9 @@ fn read_entry(edit input: Scanner) -> Entry {
 fn read_check(edit input: Scanner, boxes: Map<Text, BoxId>) -> Check {
   name = read_name(edit input, "the name of a check")
   if not input.eat_token(":") { fail input.error("expected : after the name of the check") }
-  left = read_sum(edit input, boxes)
+  left = read_sum(edit input, boxes, 0)
   relation = read_relation(edit input)
-  right = read_sum(edit input, boxes)
+  right = read_sum(edit input, boxes, 0)
   if input.skip_to_token() is not none { fail input.error("expected +, - or the end of the line") }
 
   Check { name, left, relation, right }
@@ -97,25 +103,92 @@ fn read_relation(edit input: Scanner) -> Relation {
   fail input.error("expected +, -, =, <= or >=")
 }
 
-fn read_sum(edit input: Scanner, boxes: Map<Text, BoxId>) -> List<Term> {
+// `depth` is how many brackets the sum is inside.
+fn read_sum(edit input: Scanner, boxes: Map<Text, BoxId>, depth: Int) -> List<Term> {
   var terms = List<Term>()
   loop {
     is_negative = input.eat_token("-")
-    if not is_negative and not terms.is_empty() and not input.eat_token("+") { return terms }
-    terms.push(read_term(edit input, is_negative, boxes))
+    if not is_negative and not terms.is_empty() and not input.eat_token("+") { break }
+    terms.push(read_term(edit input, is_negative, boxes, depth))
   }
+
+  if input.eat_token("(") { fail input.error(stray_bracket) }
+  if depth == 0 and input.eat_token(")") { fail input.error("a ) has no ( before it") }
+  terms
 }
 
-fn read_term(edit input: Scanner, is_negative: Bool, boxes: Map<Text, BoxId>) -> Term {
+fn read_term(edit input: Scanner, is_negative: Bool, boxes: Map<Text, BoxId>, depth: Int) -> Term {
   var factor = if is_negative { -1 } else { 1 }
   if input.skip_to_token() is some(next) and next.is_digit() {
     factor = read_number(edit input, if is_negative { "-" } else { "" })
     if not input.eat_token("*") { return Term { factor, operand: :one } }
   }
 
+  if input.eat_token("(") { fail input.error(stray_bracket) }
   name = read_name(edit input, "the name of a box")
+  if input.eat_token("(") {
+    return Term { factor, operand: read_call(edit input, name, boxes, depth + 1) }
+  }
+
   box = boxes.get(name) else fail input.error("the form has no box named {name}")
   Term { factor, operand: :box(box) }
+}
+
+// Reads what follows a word and its opening bracket.
+fn read_call(edit input: Scanner, word: Str, boxes: Map<Text, BoxId>, depth: Int) -> Operand {
+  if word is not "min" | "max" | "percent" {
+    fail input.error("expected min, max or percent before (, not {word}")
+  }
+
+  if depth > max_nesting {
+    fail input.error("min, max and percent can only be nested {max_nesting} deep")
+  }
+
+  if word == "percent" {
+    rate = read_rate(edit input)
+    [sum] = read_sums(edit input, boxes, depth)
+      else fail input.error("percent takes a rate and exactly one sum")
+
+    return :percent(rate, sum)
+  }
+
+  [first, second] =
+    read_sums(edit input, boxes, depth) else fail input.error("{word} takes exactly two sums")
+
+  if word == "min" { :smaller(first, second) } else { :larger(first, second) }
+}
+
+// Reads sums with commas between them, and the closing bracket.
+fn read_sums(edit input: Scanner, boxes: Map<Text, BoxId>, depth: Int) -> List<List<Term>> {
+  var sums = List<List<Term>>()
+  while not input.eat_token(")") {
+    if not sums.is_empty() and not input.eat_token(",") {
+      fail input.error("expected +, -, a comma or a closing )")
+    }
+
+    sums.push(read_sum(edit input, boxes, depth))
+  }
+
+  sums
+}
+
+// Reads a rate and the comma after it.
+fn read_rate(edit input: Scanner) -> Rate {
+  rate = parse_rate(input.eat_word(rate_bytes))
+    else fail input.error("expected a rate from 0 to 1000, with no sign and up to four decimals")
+
+  if not input.eat_token(",") {
+    fail input.error("expected a comma and a sum after the rate")
+  }
+
+  rate
+}
+
+fn parse_rate(word: Str) -> Rate? {
+  (units, after_point) = word.cut('.')
+  decimals = after_point else "0"
+  if units.is_empty() or not 1 <= decimals.size <= 4 { return none }
+  Rate.of(try "{units}{decimals.pad_end(4, '0')}".to_int())
 }
 
 fn read_name(edit input: Scanner, what: Str) -> Text {

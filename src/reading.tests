@@ -61,8 +61,79 @@ test "a mistake in the rules is reported with its line" {
   expect mistake_in("c: a = 1\n{line}", "a = 1") == Mistake { source: :rules, line: 2, message }
 }
 
+test "a mistake in a min, a max or a percent is reported with its line" {
+  bad_rate = "expected a rate from 0 to 1000, with no sign and up to four decimals"
+  unclosed = "expected +, -, a comma or a closing )"
+  (right, message) = each(
+    ("sum(a, 1)", "expected min, max or percent before (, not sum"),
+    ("MIN(a, 1)", "expected min, max or percent before (, not MIN"),
+    ("a (1)", "expected min, max or percent before (, not a"),
+    ("min(a, 1", unclosed[..]),
+    ("min(a, max(a, 1) # )", unclosed[..]),
+    ("min(a 1)", unclosed[..]),
+    ("min(a, 1.5)", unclosed[..]),
+    ("min(a, 1))", "a ) has no ( before it"),
+    ("min()", "min takes exactly two sums"),
+    ("max(a)", "max takes exactly two sums"),
+    ("min(a, 10,000)", "min takes exactly two sums"),
+    ("min(a, 1,)", "expected the name of a box"),
+    ("min(a, b)", "the form has no box named b"),
+    ("min", "the form has no box named min"),
+    ("percent(5)", "expected a comma and a sum after the rate"),
+    ("percent(5%, a)", "expected a comma and a sum after the rate"),
+    ("percent(7 .5, a)", "expected a comma and a sum after the rate"),
+    ("percent(5,)", "percent takes a rate and exactly one sum"),
+    ("percent(7,5, a)", "percent takes a rate and exactly one sum"),
+    ("percent(a, 5)", bad_rate[..]),
+    ("percent(-5, a)", bad_rate[..]),
+    ("percent(+5, a)", bad_rate[..]),
+    ("percent(.5, a)", bad_rate[..]),
+    ("percent(5., a)", bad_rate[..]),
+    ("percent(1.2.3, a)", bad_rate[..]),
+    ("percent(1.00000, a)", bad_rate[..]),
+    ("percent(1000.0001, a)", bad_rate[..]),
+    ("percent(99999999999999999999, a)", bad_rate[..]),
+    ("1.5 * min(a, 1)", "expected +, - or the end of the line"),
+    ("min(a, 1) * 2", "expected +, - or the end of the line"),
+    ("(a + 1)", stray_bracket[..]),
+    ("2 * (a + 1)", stray_bracket[..]),
+    ("2 (a + 1)", stray_bracket[..]),
+    ("min((a), 1)", stray_bracket[..]),
+  )
+
+  expect mistake_in("c: a = 1\nd: a = {right}", "a = 1")
+    == Mistake { source: :rules, line: 2, message }
+}
+
+fn nested(opening: Str, depth: Size) -> Text {
+  "c: a = {opening.repeat(depth)}a{")".repeat(depth)}"
+}
+
+test "terms nest 20 deep, and no deeper" {
+  opening = each("min(1, ", "2 * max(min(1, 2) - 1, ", "percent(5, ")
+  deepest = if opening.starts_with("2") { 19 } else { 20 }
+  expect mistake_in(nested(opening, deepest), "a = 1") is none
+  expect mistake_in(nested(opening, each(deepest + 1, 100_000)), "a = 1")?.message
+    == "min, max and percent can only be nested 20 deep"
+}
+
+test "a rate is read in millionths" {
+  (text, rate) = each(
+    ("0", 0),
+    ("0.0001", 1),
+    ("007.50", 75_000),
+    ("1.15", 11_500),
+    ("92.345", 923_450),
+    ("1000", 10_000_000),
+    ("1000.0000", 10_000_000),
+  )
+
+  expect read_form("c: 1 = percent({text}, 1)", "").checks[0].right[0].operand
+    == :percent(rate, [Term { factor: 1, operand: :one }])
+}
+
 test "damaged rules don't crash or hang the reader" (position: u16, new_byte: u8?) {
-  var rules = copy "c: -2 * a + 7 >= b - 3 # why\nd: a = b\n".bytes
+  var rules = copy "c: -2 * a + 7 >= b - 3 # why\nd: a = min(b, percent(7.5, a))\n".bytes
   index = Int(position) % rules.size
   if new_byte is some(byte) { rules[index] = byte } else { rules.truncate(index) }
   _ = tasks.isolated(limits: tasks.Limits { cpu: :total(1s) }, () => {
@@ -71,10 +142,18 @@ test "damaged rules don't crash or hang the reader" (position: u16, new_byte: u8
 }
 
 // Some of these look like a keyword, or like each other.
-const names: List<Text> = ["a", "A", "a_1", "verified"]
+const names: List<Text> = ["a", "A", "a_1", "verified", "min", "max", "percent"]
 
-type NamedBox = Size where it < 4
-data WrittenTerm { factor: Int, box: NamedBox? }
+type NamedBox = Size where it < 7
+
+type WrittenOperand =
+  | number
+  | box(NamedBox)
+  | min(WrittenSum, WrittenSum)
+  | max(WrittenSum, WrittenSum)
+  | percent(Rate, WrittenSum)
+
+data WrittenTerm { factor: Int, operand: WrittenOperand }
 type WrittenSum = List<WrittenTerm> where it.size >= 1
 
 fn written(sum: WrittenSum, gap: Str) -> Text {
@@ -83,10 +162,16 @@ fn written(sum: WrittenSum, gap: Str) -> Text {
     sign = if term.factor < 0 { "-" } else if index > 0 { "+" } else { "" }
     size = i128(term.factor).abs()
     text.add("{gap}{sign}{gap}")
-    text.add(match term.box {
-      none => "{size}"
-      some(box) if size == 1 => names[box]
-      some(box) => "{size}{gap}*{gap}{names[box]}"
+    if size != 1 and term.operand is not :number { text.add("{size}{gap}*{gap}") }
+    text.add(match term.operand {
+      :number => "{size}"
+      :box(box) => names[box]
+      :min(a, b) => "min{gap}({written(a, gap)}{gap},{written(b, gap)}{gap})"
+      :max(a, b) => "max{gap}({written(a, gap)}{gap},{written(b, gap)}{gap})"
+      :percent(rate, a) => {
+        digits = "{rate / 10_000}.{(rate % 10_000).zero_pad(4)}"
+        "percent{gap}({gap}{digits}{gap},{written(a, gap)}{gap})"
+      }
     })
   }
 
@@ -94,15 +179,22 @@ fn written(sum: WrittenSum, gap: Str) -> Text {
 }
 
 fn terms_of(sum: WrittenSum) -> List<Term> {
-  sum.map(term => Term {
-    factor: term.factor,
-    operand: if term.box is some(box) { :box(box) } else { :one },
+  sum.map(term => {
+    operand: Operand = match term.operand {
+      :number => :one
+      :box(box) => :box(box)
+      :min(a, b) => :smaller(terms_of(a), terms_of(b))
+      :max(a, b) => :larger(terms_of(a), terms_of(b))
+      :percent(rate, a) => :percent(rate, terms_of(a))
+    }
+
+    Term { factor: term.factor, operand }
   })
 }
 
 // The proofs start from the form as it was read, so they can't see a mistake in reading it.
 test "any form reads back as it was written" (
-  boxes: [(Int, Bool); 4],
+  boxes: [(Int, Bool); 7],
   sums: List<(WrittenSum, WrittenSum)>,
 ) {
   gap = each("", " \t")
