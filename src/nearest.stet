@@ -13,6 +13,28 @@ pub fn improve(system: System, unknowns: [Unknown], edit values: Values, edit bu
   for unknown in unknowns {
     shrink(Set.of([unknown]), system, unknowns, edit values, edit budget)
   }
+
+  // Without a derived unknown there's no tie, as halfway between two solutions would be nearer.
+  if not system.derived.is_empty() { prefer_positive(system, unknowns, edit values, edit budget) }
+}
+
+// Gives each value in turn a plus sign, if it can have one without any value growing.
+fn prefer_positive(
+  take system: System,
+  unknowns: [Unknown],
+  edit values: Values,
+  edit budget: Budget,
+) {
+  system.conditions.append(unknowns.flat_map(unknown => within(unknown, size_of(unknown, values))))
+  for unknown in unknowns {
+    is_positive = at_least_zero(unknown, 1, size_of(unknown, values).neg())
+    system.conditions.push(is_positive)
+    if not (values.get(unknown) is some(value) and value.negative) { continue }
+    match cases.solve(copy system, edit budget) {
+      :solved(flipped) => values = flipped
+      :contradiction(_) => _ = system.conditions.pop()
+    }
+  }
 }
 
 // Finds the lowest cap on the group's values, by bisection.
@@ -46,10 +68,13 @@ fn shrink(
 
 // Says that `-cap <= unknown <= cap`.
 fn within(unknown: Unknown, cap: Integer) -> List<Condition> {
-  [1, -1].map(sign => {
-    sum = Linear([Multiple { unknown, factor: Integer.from_int(sign) }], cap)
-    Condition { sum, is_equation: false, origins: [] }
-  })
+  [1, -1].map(sign => at_least_zero(unknown, sign, cap))
+}
+
+// Says that `sign * unknown + constant >= 0`.
+fn at_least_zero(unknown: Unknown, sign: Int, constant: Integer) -> Condition {
+  sum = Linear([Multiple { unknown, factor: Integer.from_int(sign) }], constant)
+  Condition { sum, is_equation: false, origins: [] }
 }
 
 fn size_of(unknown: Unknown, values: Values) -> Integer {

@@ -103,7 +103,8 @@ pub fn Repairer.boxes_in(self, check: CheckId) -> List<BoxId> {
   @boxes_by_check[check]
 }
 
-// A repair has a value for each of `boxes`, in their order, even if that's what was entered.
+// A repair has a value for each of `boxes`, in their order, even if that's what was entered. For a
+// single box, that's the nearest value that works.
 pub fn Repairer.attempt(self, boxes: [BoxId], edit budget: Budget) -> Attempt {
   claim if succeeds and result is :blocked(checks) { @is_blocked(boxes, checks) }
   claim if succeeds and result is :repaired(changes) {
@@ -113,7 +114,16 @@ pub fn Repairer.attempt(self, boxes: [BoxId], edit budget: Budget) -> Attempt {
   system = @system_for(boxes, edit budget)
   match cases.solve(system, edit budget) {
     :contradiction(checks) => :blocked(checks)
-    :solved(distances) => :repaired(@moved_by(boxes, distances))
+    :solved(found) => {
+      var distances = found
+
+      // The solver's value is only the nearest if there's just one range that works.
+      if boxes.size == 1 and not system.derived.is_empty() {
+        nearest.improve(system, boxes, edit distances, edit budget)
+      }
+
+      :repaired(@moved_by(boxes, distances))
+    }
   }
 }
 

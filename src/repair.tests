@@ -76,3 +76,23 @@ test "a repair may move a min to its other sum" {
   expect attempt_on(form, [1]) is :repaired(changes) and changes[1].to_int() == 1400
   expect attempt_on(capped_half("credit = 2001\ntax = 9000"), [1]) == :blocked([0])
 }
+
+test "a single box gets the nearest value in any range, and the larger of two that are as near" {
+  apart = "c: max(a - 500, 500 - a) >= 100"
+  expect repaired_amounts(apart, "a = 499", [0]) == ["400"]
+  expect repaired_amounts(apart, "a = 500", [0]) == ["600"]
+  expect repaired_amounts("c: min(a - 500, 500 - a) <= -100", "a = 500", [0]) == ["600"]
+  expect repaired_amounts("{apart}\nd: a <= 599", "a = 500", [0]) == ["400"]
+}
+
+test "boxes get the larger of two values in their order" {
+  form = read_form("c: max(a, -a) >= 5\nd: a + b = 0\ne: max(c, -c) = a", "a = 0\nb = 0\nc = 0")
+  :repaired(first) = attempt_on(form, [0, 1, 2]) else panic("the form can be repaired")
+  expect Repairer(form).nearest(first, 100_000).values().map(amount => amount.text())
+    == ["5", "-5", "5"]
+
+  mirrored = read_form("c: max(a, -a) >= 5\nd: a + b = 0", "a = 0\nb = 0")
+  given = Map.of_pairs([(BoxId(1), Integer.from_int(-9)), (BoxId(0), Integer.from_int(9))])
+  expect Repairer(mirrored).nearest(given, 100_000).values().map(amount => amount.text())
+    == ["5", "-5"]
+}
