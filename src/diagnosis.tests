@@ -121,6 +121,52 @@ test "the old blame's example is just as near when it has several boxes" {
   expect of_several_boxes > 100
 }
 
+test "examples are as near with min, max and percent" {
+  var rng = random.new(3), of_several_boxes = 0
+  for _ in 0..500 {
+    files = samples.files_with_terms(edit rng, 3)
+    form = read_form(files.rules, files.entries)
+    findings = diagnose(form, Limits { ..generous, max_steps: 10_000_000 }) else continue
+    var examples = findings.outcome.repairs
+    if findings.old_verdict is :works(changes) { examples.push(changes) }
+    for example in examples { expect_nothing_nearer(form, example) }
+    of_several_boxes += examples.count(example => example.size > 1)
+  }
+
+  expect of_several_boxes > 50
+}
+
+// Tries each value in turn, outward from the entry and the larger first, without the solver.
+fn nearest_value(form: Form, box: BoxId) -> Changes {
+  var move = 0
+  while not form.passes(change(box, form.entries[box].amount + move)) {
+    move = if move > 0 { -move } else { 1 - move }
+  }
+
+  change(box, form.entries[box].amount + move)
+}
+
+test "a single box's example is the nearest, and the larger of two, however few the steps" {
+  var rng = random.new(4), shown = 0, unfinished = 0
+  for _ in 0..1500 {
+    files = samples.files_with_terms(edit rng, 2)
+    form = read_form(files.rules, files.entries)
+    max_steps = rng.between(1, 10.pow(rng.between(2, 4)))
+    findings = diagnose(form, Limits { ..generous, max_steps }) else continue
+    var examples = copy findings.outcome.repairs
+    if findings.old_verdict is :works(changes) { examples.push(changes) }
+    for example in examples {
+      [box] = example.keys() else continue
+      expect example == nearest_value(form, box)
+      shown += 1
+    }
+
+    if not findings.is_finished() { unfinished += 1 }
+  }
+
+  expect shown > 200 and unfinished > 200
+}
+
 // The old checker is asked about the form, then the old blame's values, then the search's two sets.
 test "there are no findings if the old checker objects at any point" {
   answers: List<List<Text>> = [["p"], [], [], []]

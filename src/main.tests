@@ -108,6 +108,27 @@ test "all that a report says is true, and the old checker accepts the printed va
   expect read_back.Statement.all.filter(statement => not seen.has(statement)) == []
 }
 
+test "that's so with min, max and percent too" with scenarios {
+  var rng = random.new(2), seen = Set<read_back.Statement>()
+  for _ in 0..300 {
+    limits = Limits {
+      max_boxes: rng.between(1, 3),
+      max_sets: rng.between(1, 4),
+      max_steps: if rng.chance(0.4) { rng.between(1, 2000) } else { 1_000_000 },
+    }
+
+    seen.add_all(run_and_read_back(samples.files_with_terms(edit rng, 4).with_limits(), limits))
+  }
+
+  expect seen.has_all(Set.of([
+    read_back.Statement.complete,
+    :one_impossible_check,
+    :old_cannot_work,
+    :old_unfinished,
+    :others_may,
+  ]))
+}
+
 test "a box that the old checker needn't have blamed keeps its entry" with scenarios {
   outcome = run_on("p: a + b >= 1\nq: a + c >= 1\nr: b >= 1\ns: c >= 1", "a = 0\nb = 0\nc = 0")
 

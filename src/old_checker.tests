@@ -1,4 +1,5 @@
 // These tests call the real Python, unless they set its next answer.
+import random
 import ./reading { read_form }
 import ./samples
 
@@ -105,4 +106,15 @@ test "a check mentions each box in it once, even in the sum that wasn't chosen" 
   entries = "a = 1\nb = 2\nc = 900"
   expect blame(with_rules("p: 0 = min(a, c)\nq: 0 = min(b, percent(5, c))", entries)) == [2]
   expect blame(with_rules("p: b = max(c, c + min(c, c))", entries)) == [1]
+}
+
+test "it works out drawn terms as this program does, however large the values" {
+  var rng = random.new(1)
+  for _ in 0..500 {
+    size = 10.pow(rng.between(1, 18))
+    entries = List.filled_by(3, box => "b{box} = {rng.between(-size, size)}\n").join("") + "x = 0"
+    form = read_form("c: x = {samples.random_sum(edit rng, 3, 3)}", entries)
+    total = form.total(Map(), form.checks[0].right)
+    expect failed_checks(form, Map.of_pairs([(BoxId(3), total)])) == []
+  }
 }

@@ -52,3 +52,47 @@ pub fn random_files(edit rng: random.Rng) -> Files {
 
   Files { rules, entries }
 }
+
+// Most of these often give exactly a half.
+const rates: List<Text> = ["50", "25", "150", "7.5", "33.3333", "0", "1000"]
+
+// A sum of boxes and small numbers, with min, max and percent nested up to `depth` deep.
+pub fn random_sum(edit rng: random.Rng, boxes: Int, depth: Int) -> Text {
+  terms = List.filled_by(rng.between(1, 2), _ => {
+    factor = [1, 1, 1, -1, -1, 2][rng.below(6)]
+    if rng.chance(0.2) { return signed(rng.between(-4, 4)) }
+    "{signed(factor)} * {random_operand(edit rng, boxes, depth)}"
+  })
+
+  terms.join(" ").trim_prefix("+ ")
+}
+
+fn random_operand(edit rng: random.Rng, boxes: Int, depth: Int) -> Text {
+  if depth == 0 or rng.chance(0.3) { return "b{rng.below(boxes)}" }
+  sum = random_sum(edit rng, boxes, depth - 1)
+  if rng.chance(0.35) { return "percent({rates[rng.below(rates.size)]}, {sum})" }
+  "{if rng.chance(0.5) { "min" } else { "max" }}({sum}, {random_sum(edit rng, boxes, depth - 1)})"
+}
+
+// Has up to three checks with min, max and percent, and entries from -3 to 3.
+pub fn files_with_terms(edit rng: random.Rng, boxes: Int) -> Files {
+  var rules = "", entries = ""
+  for box in 0..boxes {
+    entries.add("b{box} = {rng.between(-3, 3)}{if rng.chance(0.15) { " verified" } else { "" }}\n")
+  }
+
+  for index in 0..rng.between(1, 3) {
+    symbol = ["=", "=", "<=", ">="][rng.below(4)]
+    (left, right) = (random_sum(edit rng, boxes, 1), random_sum(edit rng, boxes, 2))
+    rules.add("c{index}: {left} {symbol} {right}\n")
+  }
+
+  Files { rules, entries }
+}
+
+// Adds checks that keep every box from -5 to 5, so that a slow model can settle any set of them.
+pub fn Files.with_limits(self) -> Files {
+  limits =
+    List.filled_by(@entries.lines().size, box => "low{box}: b{box} >= -5\nhigh{box}: b{box} <= 5\n")
+  Files { ..self, rules: @rules + limits.join("") }
+}

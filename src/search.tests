@@ -13,11 +13,15 @@ fn search(form: Form, limits: Limits = generous) -> Outcome {
 
 fn Outcome.sets(self) -> List<List<BoxId>> { @repairs.map(changes => changes.keys()) }
 
-// Tries every value from 0 to 2 for each box, without the solver.
-fn small_values_repair(form: Form, boxes: [BoxId]) -> Bool {
-  for code in 0..3.pow(boxes.size) {
+// Tries every value from `low` to `high` for each box, without the solver.
+fn small_values_repair(form: Form, boxes: [BoxId], low: Int = 0, high: Int = 2) -> Bool {
+  count = high - low + 1
+  for code in 0..count.pow(boxes.size) {
     var changes = Map<BoxId, Integer>()
-    for place, box in boxes { changes[box] = Integer.from_int(code / 3.pow(place) % 3) }
+    for place, box in boxes {
+      changes[box] = Integer.from_int(low + code / count.pow(place) % count)
+    }
+
     if form.passes(changes) { return true }
   }
 
@@ -62,6 +66,20 @@ test "it finds what trying every value of every subset finds" {
     if form.passes(Map()) { continue }
     expect_exactly(form, smallest_sets(form, boxes => small_values_repair(form, boxes)))
   }
+}
+
+test "it does so with min, max and percent" {
+  var rng = random.new(5), sizes = Map<Int, Int>()
+  for _ in 0..1000 {
+    files = samples.files_with_terms(edit rng, 3).with_limits()
+    form = read_form(files.rules, files.entries)
+    if form.passes(Map()) { continue }
+    expected = smallest_sets(form, boxes => small_values_repair(form, boxes, -5, 5))
+    expect_exactly(form, expected)
+    sizes.increment(expected.first()?.size else 0)
+  }
+
+  expect every size in 0..=3 { sizes[size] > 5 }
 }
 
 test "it finds what solving for every subset finds, on larger forms" {
