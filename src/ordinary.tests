@@ -1,0 +1,101 @@
+// Ordinary forms with min, max and percent mustn't run out of steps. These get a tenth of the
+// default.
+import random
+import ./diagnosis { diagnose }
+import ./forms { BoxId, Form }
+import ./reading { read_form }
+import ./search { Limits }
+
+const limits = Limits { max_boxes: 6, max_sets: 1000, max_steps: 1_000_000 }
+const return_rules: [u8] = embed "../examples/return.rules"
+const given_boxes = """
+  main_job second_job tips profit gains losses interest dividends benefits loan_interest retirement
+  bills state_tax property_tax gifts mortgage care_costs main_withheld second_withheld estimated
+  """
+
+// Fills in the box on the left of each check, in turn.
+fn worked_out(take form: Form) -> Form {
+  for check in copy form.checks {
+    :box(box) = check.left[0].operand else panic("a line starts with its box")
+    form.entries[box].amount = form.total(Map(), check.right).to_int() else panic("it's small")
+  }
+
+  form
+}
+
+fn right_return(edit rng: random.Rng) -> Form {
+  rules = return_rules.utf8_lossy()
+  var entries = ""
+  for name in given_boxes.words() {
+    entries.add("{name} = {rng.below([1, 3000, 12_000, 90_000][rng.below(4)])}\n")
+  }
+
+  for line in rules.lines() {
+    if line.cut(':') is (name, some(_)) { entries.add("{name} = 0\n") }
+  }
+
+  worked_out(read_form(rules, entries))
+}
+
+test "three mistyped figures on a return of 50 boxes are always diagnosed" {
+  var rng = random.new(1), exactly_found = 0
+  for _ in 0..300 {
+    var form = right_return(edit rng)
+    expect form.entries.size == 50 and form.passes(Map())
+
+    var boxes = List.filled_by(50, box => BoxId(box))
+    rng.shuffle(edit boxes)
+    mistyped = boxes[..3].sorted()
+    for box in mistyped {
+      form.entries[box].amount += [1, -1][rng.below(2)] * rng.between(1, 9) * 10.pow(rng.below(6))
+    }
+
+    for box in boxes[3..3 + rng.below(20)] { form.entries[box].is_verified = true }
+
+    findings = diagnose(form, limits) else continue
+    expect findings.is_finished() and findings.outcome.ending == :complete
+    expect findings.outcome.size <= 3
+    if findings.outcome.size == 3 {
+      expect findings.outcome.repairs.any(changes => changes.keys() == mistyped)
+      exactly_found += 1
+    }
+  }
+
+  expect exactly_found > 100
+}
+
+// Has 52 stubs, and two verified totals of them. The second is off by `error`. A # stands for a
+// week's number.
+fn stubs(lines: [Str], first_total: Str, second_total: Str, error: Int) -> Form {
+  var rules = "", entries = "year = 0 verified\nw2 = 0 verified\n"
+  for week in 0..52 {
+    entries.add("pay{week} = {700 + 9 * week}\ncut{week} = 0\nnet{week} = 0\n")
+    for index, line in lines {
+      rules.add("c{index}_{week}: {line.replace("#", "{week}")}\n")
+    }
+  }
+
+  for (name, part) in [("year", first_total), ("w2", second_total)] {
+    parts = List.filled_by(52, week => part.replace("#", "{week}"))
+    rules.add("{name}: {name} = {parts.join(" + ")}\n")
+  }
+
+  var form = worked_out(read_form(rules, entries))
+  form.entries[1].amount += error
+  form
+}
+
+// Returns the names of the checks that are said to rule out any diagnosis.
+fn hopeless_checks(form: Form) -> List<Text>? {
+  findings = try diagnose(form, limits)
+  :impossible(checks) = findings.outcome.ending else return none
+  expect findings.is_finished()
+  checks.map(check => form.checks[check].name)
+}
+
+test "there is no diagnosis when verified totals of 52 stubs with capped deductions disagree" {
+  cut = each("min(pay#, 800)", "min(percent(6.2, pay#), 55)", "percent(7.65, min(pay#, 800))")
+  total = each("pay#"[..], "net#", "pay# - {cut}")
+  form = stubs(["cut# = {cut}", "net# = pay# - cut#"], total, total, 500)
+  expect hopeless_checks(form) is some(names) and names.has("year") and names.has("w2")
+}
