@@ -23,13 +23,28 @@ pub fn solve(take system: System, edit budget: Budget) -> Answer {
   System { conditions, derived } = take system
   if derived.is_empty() { return solver.solve(conditions, edit budget) }
 
+  // Each share's bounds can double the solver's work on a contradiction, and many don't need them.
+  excesses = derived.filter(each => each.formula.operation is :excess)
+  if excesses.size < derived.size {
+    loose = solver.solve(with_bounds(conditions, excesses), edit budget)
+    if loose is :contradiction(_) { return loose }
+  }
+
   // The cases' origins come after the caller's, which are all that it's told of.
   first_case = 1 + (conditions.flat_map(condition => condition.origins).max() else 0)
-  bounded = conditions + derived.flat_map(each => each.bounds())
-  match solve_cases(bounded, derived, first_case, edit budget) {
+  match solve_cases(with_bounds(conditions, derived), derived, first_case, edit budget) {
     :solved(values) => :solved(values)
     :contradiction(origins) => :contradiction(origins.filter(origin => origin < first_case))
   }
+}
+
+fn with_bounds(take conditions: List<Condition>, derived: [Derived]) -> List<Condition> {
+  claim every trial: Trial {
+    if trial.meets_all(conditions) and all_follow(derived, trial.point) { trial.meets_all(result) }
+  }
+
+  for each in derived { conditions.append(each.bounds()) }
+  conditions
 }
 
 // If this splits, its two cases have `origin`, and those within them have later ones.

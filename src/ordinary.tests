@@ -99,3 +99,8 @@ test "there is no diagnosis when verified totals of 52 stubs with capped deducti
   form = stubs(["cut# = {cut}", "net# = pay# - cut#"], total, total, 500)
   expect hopeless_checks(form) is some(names) and names.has("year") and names.has("w2")
 }
+
+test "nor is there when gross and net totals are further apart than the caps allow" {
+  form = stubs(["cut# = min(percent(6.2, pay#), 55)", "net# = pay# - cut#"], "pay#", "net#", -9000)
+  expect hopeless_checks(form) is not none
+}
