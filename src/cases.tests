@@ -28,7 +28,7 @@ data Problem { formulas: List<(Operation, Row)>, rows: List<Row> }
 fn Problem.answer(self, steps: Int = 100_000_000) -> Answer {
   derived = List.filled_by(@formulas.size, index => {
     (operation, argument) = @formulas[index]
-    Derived { unknown: 2 + index, formula: Formula { operation, argument: argument.linear() } }
+    Derived(2 + index, Formula { operation, argument: argument.linear() })
   })
 
   conditions = List.filled_by(@rows.size, index => {

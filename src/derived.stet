@@ -3,7 +3,6 @@
 import big { Integer }
 import ./linear { Linear, Multiple, Point, Unknown, Values }
 import ./percent { Rate, whole }
-import ./solver { Condition, all_hold_at }
 
 // `excess` is the argument or 0, whichever is larger.
 pub type Operation = excess | share(Rate)
@@ -28,79 +27,52 @@ pub data Formula { operation: Operation, argument: Linear }
 
 pub spec fn Formula.at(self, point: Point) -> Int { @operation.exact(@argument.at(point)) }
 
-// The formula's value when every unknown is 0.
-pub spec fn Formula.start(self) -> Int { @operation.exact(@argument.constant.value()) }
-
-// The unknown is how far the formula is from its start, so it's 0 while the others are.
-pub data Derived { unknown: Unknown, formula: Formula }
+// Says that `unknown + start` is the formula's value. Like a condition, it may follow from others.
+pub data Derived { unknown: Unknown, start: Integer, formula: Formula, origins: List<Size> = [] }
 
 pub spec fn Derived.holds_at(self, point: Point) -> Bool {
-  point.at(@unknown) + @formula.start() == @formula.at(point)
+  point.at(@unknown) + @start.value() == @formula.at(point)
 }
 
-pub spec fn all_follow(derived: [Derived], point: Point) -> Bool {
-  every each in derived { each.holds_at(point) }
+// The unknown is how far the formula moves, so it's 0 while the others are.
+pub fn Derived.new(unknown: Unknown, take formula: Formula) -> Derived {
+  Derived { unknown, start: formula.operation.apply(formula.argument.constant), formula }
 }
 
 // Returns the formula's value, in terms of the unknown.
 pub fn Derived.value(self) -> Linear {
-  claim every point: Point { result.at(point) == point.at(@unknown) + @formula.start() }
+  claim every point: Point { result.at(point) == point.at(@unknown) + @start.value() }
   claim every multiple in result.multiples { multiple.unknown == @unknown }
 
-  start = @formula.operation.apply(@formula.argument.constant)
-  Linear([Multiple { unknown: @unknown, factor: Integer.from_int(1) }], start)
+  Linear([Multiple { unknown: @unknown, factor: Integer.from_int(1) }], @start)
 }
+
+pub fn Derived.is_excess(self) -> Bool { @formula.operation is :excess }
 
 pub fn Derived.is_right(self, values: Values) -> Bool {
   @value().evaluate(values) == @formula.operation.apply(@formula.argument.evaluate(values))
 }
 
-// Returns what's true whatever the argument's sign.
-pub fn Derived.bounds(self) -> List<Condition> {
+// Returns sums that are at least 0, whatever the argument's sign.
+pub fn Derived.bounds(self) -> List<Linear> {
   claim every point: Point {
-    if @holds_at(point) { all_hold_at(result, point) }
-  }
-
-  sums: List<Linear> = match @formula.operation {
-    :excess => [@value(), @value().minus(@formula.argument)]
-    :share(rate) => [@room_below(rate), @room_above(rate)]
-  }
-
-  sums.map(sum => Condition { sum, is_equation: false, origins: [] })
-}
-
-// Returns what else is true when the argument is negative, or when it isn't. With the bounds, this
-// leaves the unknown only its right value.
-pub fn Derived.side(self, is_negative: Bool, origin: Size) -> List<Condition> {
-  claim every condition in result { condition.origins == [origin] }
-  claim every point: Point {
-    if @holds_at(point) and is_negative == (@formula.argument.at(point) < 0) {
-      all_hold_at(result, point)
+    if @holds_at(point) {
+      every sum in result { sum.at(point) >= 0 }
     }
   }
 
-  (argument, one) = (@formula.argument, Integer.from_int(1))
-  sign = if is_negative { argument.negated().minus_constant(one) } else { argument }
-  sum = match @formula.operation {
-    :excess => if is_negative { @value() } else { @value().minus(argument) }
-
-    // The bounds allow a half to go either way, and this rules out going toward zero.
-    :share(rate) =>
-      (if is_negative { @room_above(rate) } else { @room_below(rate) }).minus_constant(one)
+  match @formula.operation {
+    :excess => [@value(), @value().minus(@formula.argument)]
+    :share(rate) => [@room_below(rate), @room_above(rate)]
   }
-
-  [
-    Condition { sum: sign, is_equation: false, origins: [origin] },
-    Condition { sum, is_equation: @formula.operation is :excess, origins: [origin] },
-  ]
 }
 
 // How much a share could fall before it's more than a half below the true share, in millionths.
-fn Derived.room_below(self, rate: Rate) -> Linear {
+pub fn Derived.room_below(self, rate: Rate) -> Linear {
   @rounding(rate).minus_constant(Integer.from_int(-whole / 2))
 }
 
-fn Derived.room_above(self, rate: Rate) -> Linear {
+pub fn Derived.room_above(self, rate: Rate) -> Linear {
   @rounding(rate).negated().minus_constant(Integer.from_int(-whole / 2))
 }
 
@@ -108,7 +80,7 @@ fn Derived.room_above(self, rate: Rate) -> Linear {
 fn Derived.rounding(self, rate: Rate) -> Linear {
   claim every point: Point {
     result.at(point)
-      == (point.at(@unknown) + @formula.start()) * whole - @formula.argument.at(point) * rate
+      == (point.at(@unknown) + @start.value()) * whole - @formula.argument.at(point) * rate
   }
 
   @value().times(Integer.from_int(whole)).minus(@formula.argument.times(Integer.from_int(rate)))

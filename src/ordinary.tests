@@ -1,5 +1,5 @@
-// Ordinary forms with min, max and percent mustn't run out of steps. These get a tenth of the
-// default.
+// Ordinary forms with min, max and percent mustn't run out of steps. Most of these get a tenth of
+// the default.
 import random
 import ./diagnosis { diagnose }
 import ./forms { BoxId, Form }
@@ -37,6 +37,10 @@ fn right_return(edit rng: random.Rng) -> Form {
   worked_out(read_form(rules, entries))
 }
 
+fn mistake(edit rng: random.Rng) -> Int {
+  [1, -1][rng.below(2)] * rng.between(1, 9) * 10.pow(rng.below(6))
+}
+
 test "three mistyped figures on a return of 50 boxes are always diagnosed" {
   var rng = random.new(1), exactly_found = 0
   for _ in 0..300 {
@@ -46,9 +50,7 @@ test "three mistyped figures on a return of 50 boxes are always diagnosed" {
     var boxes = List.filled_by(50, box => BoxId(box))
     rng.shuffle(edit boxes)
     mistyped = boxes[..3].sorted()
-    for box in mistyped {
-      form.entries[box].amount += [1, -1][rng.below(2)] * rng.between(1, 9) * 10.pow(rng.below(6))
-    }
+    for box in mistyped { form.entries[box].amount += mistake(edit rng) }
 
     for box in boxes[3..3 + rng.below(20)] { form.entries[box].is_verified = true }
 
@@ -103,4 +105,48 @@ test "there is no diagnosis when verified totals of 52 stubs with capped deducti
 test "nor is there when gross and net totals are further apart than the caps allow" {
   form = stubs(["cut# = min(percent(6.2, pay#), 55)", "net# = pay# - cut#"], "pay#", "net#", -9000)
   expect hopeless_checks(form) is not none
+}
+
+// Adds up a percentage of the part of `taxable` that lies in each bracket.
+fn brackets(starts: [Int], rates: Str) -> Text {
+  var parts = List<Text>()
+  for index, rate in rates.words().list() {
+    capped = if starts.get(index + 1) is some(end) { "min(taxable, {end})" } else { "taxable" }
+    parts.push("percent({rate}, max(0, {capped} - {starts[index]}))")
+  }
+
+  parts.join(" + ")
+}
+
+test "typos are diagnosed when one box feeds two tables of tax brackets" {
+  federal =
+    brackets([0, 11_600, 47_150, 100_525, 191_950, 243_725, 609_350], "10 12 22 24 32 35 37")
+  state = brackets(
+    [0, 10_412, 24_684, 38_959, 54_081, 68_350, 349_137, 418_961],
+    "1 2 4 6 8 9.3 10.3 11.3",
+  )
+  rules = """
+    t: taxable = max(0, wages + other - deduction)
+    f: federal = {federal}
+    s: state = {state}
+    n: net = wages - federal - state - percent(7.65, min(wages, 168600))
+    """
+
+  var rng = random.new(2)
+  for _ in 0..60 {
+    given =
+      "wages = {rng.below(10.pow(rng.between(4, 6)))}\nother = {rng.below(9000)}\ndeduction = 14600"
+    var form = worked_out(read_form(rules, "{given}\ntaxable = 0\nfederal = 0\nstate = 0\nnet = 0"))
+    for _ in 0..3 { form.entries[rng.below(7)].amount += mistake(edit rng) }
+    findings = diagnose(form, Limits { ..limits, max_steps: 5_000_000 }) else continue
+    expect findings.is_finished() and findings.outcome.ending == :complete
+  }
+}
+
+test "a mistyped cap that 52 stubs share is found" {
+  total = List.filled_by(52, week => "min({700 + 9 * week}, cap)").join(" + ")
+  var form = worked_out(read_form("c: total = {total}", "total = 0 verified\ncap = 950"))
+  form.entries[1].amount = 590
+  findings = diagnose(form, Limits { ..limits, max_steps: 10_000_000 }) else panic("it fails")
+  expect findings.is_finished() and findings.outcome.repairs[0][1].to_int() == 950
 }

@@ -36,7 +36,7 @@ pub spec fn Trial.meets_all(self, conditions: [Condition]) -> Bool {
   every condition in conditions { @meets(condition) }
 }
 
-pub spec fn all_hold_at(conditions: [Condition], point: Point) -> Bool {
+spec fn all_hold_at(conditions: [Condition], point: Point) -> Bool {
   every condition in conditions { condition.holds_at(point) }
 }
 

@@ -2,7 +2,7 @@
 // entry. After those comes a derived one for each min, max and percent.
 import big { Integer }
 import ./budget { Budget }
-import ./derived { Derived, Formula, all_follow }
+import ./derived { Derived, Formula }
 import ./forms { BoxId, Changes, Form, Operand, Term, amount_after, exact_operand, exact_total }
 import ./linear { Linear, Multiple, Point, Unknown }
 
@@ -74,7 +74,7 @@ fn Unknowns.value_of(edit self, formula: Formula) -> Linear {
   for box in boxes { @users.get_or_insert(box, []).push(position) }
   @sources.push(boxes)
   @positions[formula] = position
-  @derived.push(Derived { unknown: @box_count + position, formula })
+  @derived.push(Derived(@box_count + position, formula))
   @derived[position].value()
 }
 
@@ -121,7 +121,7 @@ pub fn Unknowns.freed_by(
       argument: each.formula.argument.only(free),
     }
 
-    derived.push(Derived { unknown: each.unknown, formula })
+    derived.push(Derived { ..each, formula })
   }
 
   (free, derived)
