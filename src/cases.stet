@@ -3,6 +3,8 @@
 //
 // It first solves them with at most some bounds on those unknowns. If the solution gets one wrong,
 // it tries each sign for an argument in turn. So it only splits into cases where it has to.
+part proofs/cases
+
 import big { Integer }
 import ./budget { Budget }
 import ./derived { Derived }
@@ -39,9 +41,14 @@ pub fn solve(take system: System, edit budget: Budget) -> Answer {
   given =
     system.conditions.flat_map(each => each.origins) + system.derived.flat_map(each => each.origins)
   first_case = 1 + (given.max() else 0)
+  spec asked = system
   match solve_cases(system, first_case, edit budget) {
     :solved(values) => :solved(values)
-    :contradiction(origins) => :contradiction(origins.filter(origin => origin < first_case))
+    :contradiction(origins) => {
+      own = origins.filter(origin => origin < first_case)
+      proof asked.ignores_later(origins, own, first_case)
+      :contradiction(own)
+    }
   }
 }
 
@@ -62,6 +69,10 @@ fn solve_cases(take system: System, origin: Size, edit budget: Budget) -> Answer
   first =
     solve_cases(system.on_side(index, is_negative, origin, edit budget), origin + 1, edit budget)
   :contradiction(origins) = first else return first
+  prove if not origins.has(origin) { system.is_refuted_by(origins) } by {
+    system.refuted_without(origin, origins)
+  }
+
   if not origins.has(origin) { return first }
 
   second = solve_cases(
@@ -70,6 +81,10 @@ fn solve_cases(take system: System, origin: Size, edit budget: Budget) -> Answer
     edit budget,
   )
   :contradiction(more) = second else return second
+  prove if not more.has(origin) { system.is_refuted_by(more) } by {
+    system.refuted_without(origin, more)
+  }
+
   if more.has(origin) { :contradiction(union(origins, more)) } else { second }
 }
 
@@ -107,7 +122,15 @@ fn System.try_bounds(self, bounded: [Derived], edit budget: Budget) -> Move {
 
   var conditions = @conditions
   for each in bounded {
+    invariant every trial: Trial {
+      if @is_met(trial) { trial.meets_all(conditions) }
+    }
+
     for sum in each.bounds() {
+      invariant every trial: Trial {
+        if @is_met(trial) { trial.meets_all(conditions) }
+      }
+
       conditions.push(Condition { sum, is_equation: false, origins: each.origins })
     }
   }

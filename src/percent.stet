@@ -8,8 +8,12 @@ pub type Rate = Int where 0 <= it <= 10 * whole
 
 // A half goes away from zero.
 pub spec fn exact_share(rate: Rate, amount: Int) -> Int {
-  // It's never more than a half away from the true share.
-  claim -whole <= 2 * (result * whole - amount * rate) <= whole
+  // It's never more than a half from the true share, and never that far on the side toward zero.
+  claim if amount >= 0 {
+    -whole < 2 * (result * whole - amount * rate) <= whole
+  } else {
+    -whole <= 2 * (result * whole - amount * rate) < whole
+  }
 
   if amount >= 0 {
     (amount * rate + whole / 2).floor_div(whole)

@@ -2,11 +2,14 @@
 import big { Integer }
 import ./budget { Budget }
 import ./cases { System }
-import ./forms { BoxId, Changes, Check, Form, changes_just, has_same_boxes, holds, spares_verified }
-import ./linear { Linear, Values }
+import ./forms {
+  BoxId, Changes, Check, Form, amount_after, changes_just, exact_total, has_same_boxes, holds,
+  spares_verified,
+}
+import ./linear { Linear, Point, Values }
 import ./nearest
-import ./solver { Condition }
-import ./unknowns { Unknowns }
+import ./solver { Condition, Trial }
+import ./unknowns { Unknowns, has_moves }
 
 // A check's position among the form's checks.
 pub type CheckId = Size
@@ -23,16 +26,77 @@ pub type Repairer {
   pub readonly form: ProofOnly<Form>,
 }
   claim @conditions.size == @form.checks.size
+  claim @unknowns.box_count == @form.entries.size and @boxes_by_check.size == @conditions.size
+  claim every id, condition in @conditions {
+    condition.origins == [id]
+      and stands_for(@unknowns, condition, @form, @form.checks[id])
+      and @unknowns.decide(condition.sum, @boxes_by_check[id])
+  }
   claim every id in @failed_checks { is_failed(@form, Map(), id) }
 
 // A check that fails can't pass until one of its boxes changes.
 pub proof fn Repairer.failure_blocks(self, id: CheckId) {
   require @failed_checks.has(id)
   claim @is_blocked([], [id])
+
+  prove every changes: Changes {
+    if spares_verified(@form, changes) { @fails_or_strays(changes, id, []) }
+  } by {
+    @holds_within(changes, id, [])
+    still = @moves(changes, [])
+    prove has_moves(still, @form, Map())
+    prove not @conditions[id].holds_at(still)
+  }
 }
 
 pub spec fn is_failed(form: Form, changes: Changes, id: Int) -> Bool {
   form.checks.get(id) is some(check) and not holds(form, changes, check)
+}
+
+spec fn stands_for(unknowns: Unknowns, condition: Condition, form: Form, check: Check) -> Bool {
+  every changes: Changes {
+    every point: Point {
+      if unknowns.describe(point, form, changes) {
+        condition.holds_at(point) == holds(form, changes, check)
+      }
+    }
+  }
+}
+
+// How far each unknown moves when just the changes to these boxes are made.
+spec fn Repairer.moves(self, changes: Changes, boxes: [BoxId]) -> Point {
+  opaque
+
+  claim @unknowns.move_only(result, boxes)
+  claim every box, entry in @form.entries {
+    if boxes.has(box) {
+      result.at(box) == amount_after(@form, changes, box) - entry.amount
+    }
+  }
+
+  values = range_list(0, @form.entries.size).map(box => {
+    if boxes.has(BoxId(box)) {
+      amount_after(@form, changes, BoxId(box)) - @form.entries[box].amount
+    } else {
+      0
+    }
+  })
+
+  proof @unknowns.completes(Point { values }, @unknowns.derived.size)
+  @unknowns.completed(Point { values }, @unknowns.derived.size)
+}
+
+// If changes pass a check and alter none of its boxes but these, those changes alone pass it too.
+proof fn Repairer.holds_within(self, changes: Changes, id: CheckId, boxes: [BoxId]) {
+  require id < @conditions.size and spares_verified(@form, changes)
+  claim @fails_or_strays(changes, id, boxes) or @conditions[id].holds_at(@moves(changes, boxes))
+
+  if not @fails_or_strays(changes, id, boxes) {
+    (all, part) = (@moves(changes, changes.keys()), @moves(changes, boxes))
+    prove has_moves(all, @form, changes)
+    prove @conditions[id].holds_at(all)
+    @unknowns.sum_agrees(@conditions[id].sum, @boxes_by_check[id], all, part)
+  }
 }
 
 // The box may make a difference to the check.
@@ -62,17 +126,21 @@ pub fn Repairer.new(form: Form) -> Repairer {
   claim result.form == form
 
   var unknowns = Unknowns(form), conditions = List<Condition>(), failed_checks = List<CheckId>()
-  var boxes_by_check = List<List<BoxId>>()
-  var checks_by_box = List.filled(form.entries.size, List<CheckId>())
   for id, check in form.checks {
-    invariant conditions.size == id
+    invariant conditions.size == id and unknowns.box_count == form.entries.size
+    invariant every earlier, condition in conditions {
+      condition.origins == [earlier] and stands_for(unknowns, condition, form, form.checks[earlier])
+    }
 
     sum = margin(edit unknowns, form, check)
-    boxes = unknowns.boxes_in(sum)
-    for box in boxes { checks_by_box[box].push(id) }
-    boxes_by_check.push(boxes)
     conditions.push(Condition { sum, is_equation: check.relation is :equal, origins: [id] })
     if not form.passes_check(Map(), check) { failed_checks.push(id) }
+  }
+
+  boxes_by_check = conditions.map(condition => unknowns.boxes_in(condition.sum))
+  var checks_by_box = List.filled(form.entries.size, List<CheckId>())
+  for id, boxes in boxes_by_check {
+    for box in boxes { checks_by_box[box].push(id) }
   }
 
   amounts = form.entries.map(entry => entry.amount)
@@ -89,6 +157,16 @@ pub fn Repairer.new(form: Form) -> Repairer {
 
 // Returns the side that should be larger, less the other side.
 fn margin(edit unknowns: Unknowns, form: Form, check: Check) -> Linear {
+  claim unknowns.extend(old unknowns)
+  claim every changes: Changes {
+    difference = exact_total(form, changes, check.left) - exact_total(form, changes, check.right)
+    every point: Point {
+      if unknowns.describe(point, form, changes) {
+        result.at(point) == if check.relation is :at_most { -difference } else { difference }
+      }
+    }
+  }
+
   (left, right) = (unknowns.sum_for(form, check.left), unknowns.sum_for(form, check.right))
   match check.relation {
     :equal | :at_least => left.minus(right)
@@ -113,7 +191,26 @@ pub fn Repairer.attempt(self, boxes: [BoxId], edit budget: Budget) -> Attempt {
 
   system = @system_for(boxes, edit budget)
   match cases.solve(system, edit budget) {
-    :contradiction(checks) => :blocked(checks)
+    :contradiction(checks) => {
+      prove every changes: Changes {
+        if spares_verified(@form, changes) {
+          any check in checks { @fails_or_strays(changes, check, boxes) }
+        }
+      } by {
+        waived = other_ids(@conditions.size, checks)
+        trial = Trial { point: @moves(changes, boxes), waived }
+        prove every condition in system.conditions { trial.meets(condition) } by {
+          prove @is_narrowed(condition, boxes)
+          id = condition.origins[0]
+          @holds_within(changes, id, boxes)
+          prove if checks.has(id) { condition.holds_at(trial.point) } else { waived.has(id) }
+        }
+
+        prove system.is_met(trial)
+      }
+
+      :blocked(checks)
+    }
     :solved(found) => {
       var distances = found
 
@@ -149,6 +246,16 @@ fn Repairer.moved_by(self, boxes: [BoxId], distances: Values) -> Changes {
 
 // Returns what these boxes' moves have to satisfy, when no other box moves.
 fn Repairer.system_for(self, boxes: [BoxId], edit budget: Budget) -> System {
+  claim if succeeds {
+    every condition in result.conditions { @is_narrowed(condition, boxes) }
+  }
+
+  claim every point: Point {
+    if succeeds and @unknowns.move_only(point, boxes) {
+      every each in result.derived { each.holds_at(point) }
+    }
+  }
+
   // Any other check passes now, and will still pass.
   var affected = Set.of(@failed_checks)
   for box in boxes { affected.extend(@checks_by_box[box]) }
@@ -156,6 +263,8 @@ fn Repairer.system_for(self, boxes: [BoxId], edit budget: Budget) -> System {
   (free, derived) = @unknowns.freed_by(boxes, edit budget)
   var conditions = List<Condition>()
   for id in affected {
+    invariant every condition in conditions { @is_narrowed(condition, boxes) }
+
     whole = @conditions[id]
     budget.spend(whole.sum.multiples.size)
     conditions.push(Condition {
@@ -166,4 +275,21 @@ fn Repairer.system_for(self, boxes: [BoxId], edit budget: Budget) -> System {
   }
 
   System { conditions, derived }
+}
+
+spec fn other_ids(count: Int, checks: [CheckId]) -> [Int] {
+  opaque
+
+  claim every id: CheckId { result.has(id) == (id < count and not checks.has(id)) }
+
+  range_list(0, count).filter(id => checks.all(check => check != id))
+}
+
+// The condition comes from one check, and says the same while only `boxes` move.
+spec fn Repairer.is_narrowed(self, condition: Condition, boxes: [BoxId]) -> Bool {
+  condition.origins is [id] and id < @conditions.size and every point: Point {
+    if @unknowns.move_only(point, boxes) {
+      condition.holds_at(point) == @conditions[id].holds_at(point)
+    }
+  }
 }
