@@ -127,10 +127,6 @@ fn System.try_bounds(self, bounded: [Derived], edit budget: Budget) -> Move {
     }
 
     for sum in each.bounds() {
-      invariant every trial: Trial {
-        if @is_met(trial) { trial.meets_all(conditions) }
-      }
-
       conditions.push(Condition { sum, is_equation: false, origins: each.origins })
     }
   }

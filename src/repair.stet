@@ -45,7 +45,6 @@ pub proof fn Repairer.failure_blocks(self, id: CheckId) {
     @holds_within(changes, id, [])
     still = @moves(changes, [])
     prove has_moves(still, @form, Map())
-    prove not @conditions[id].holds_at(still)
   }
 }
 

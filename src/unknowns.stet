@@ -87,7 +87,6 @@ pub fn Unknowns.sum_for(edit self, form: Form, terms: [Term]) -> Linear {
 
   var parts = List<Multiple>(), constant = Integer.from_int(0)
   for done, term in terms {
-    invariant @extend(old self)
     invariant every changes: Changes {
       every point: Point {
         if @describe(point, form, changes) {

@@ -14,7 +14,6 @@ proof fn System.refuted_without(self, origin: Size, origins: [Size]) {
   } by {
     lenient = Trial { ..trial, waived: trial.waived + [origin] }
     prove @is_met(lenient) and lenient.waived.has(origin)
-    prove waives(lenient.waived, origins)
   }
 }
 

@@ -50,8 +50,6 @@ pub proof fn Unknowns.sum_agrees(self, sum: Linear, boxes: [BoxId], a: Point, b:
   prove every each in sum.multiples { a.at(each.unknown) == b.at(each.unknown) } by {
     if each.unknown >= @box_count { @derived_agrees(each.unknown - @box_count, a, b) }
   }
-
-  sum_same(sum.multiples, each => each.at(a), each => each.at(b))
 }
 
 proof fn Unknowns.stays_still(self, point: Point, boxes: [BoxId], position: Int) {
@@ -59,12 +57,8 @@ proof fn Unknowns.stays_still(self, point: Point, boxes: [BoxId], position: Int)
   require 0 <= position < @derived.size and every box in @sources[position] { not boxes.has(box) }
   claim point.at(@box_count + position) == 0
 
-  zero = Point { values: [] }
-  prove every each in @derived { each.holds_at(zero) } by {
-    prove total_at(each.formula.argument.multiples, zero) == 0
-  }
-
-  @derived_agrees(position, point, zero)
+  // It has the value that it has when nothing moves.
+  @derived_agrees(position, point, Point { values: [] })
 }
 
 // Keeps a point's boxes, and works out its first `count` derived unknowns from them.
@@ -93,7 +87,6 @@ pub proof fn Unknowns.completes(self, point: Point, count: Int) {
     earlier = @completed(point, count - 1)
     prove every position in 0..count { @derived[position].holds_at(after) } by {
       multiples = @derived[position].formula.argument.multiples
-      prove every each in multiples { after.at(each.unknown) == earlier.at(each.unknown) }
       sum_same(multiples, each => each.at(after), each => each.at(earlier))
     }
   }
