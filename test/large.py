@@ -71,7 +71,41 @@ def too_many_limits_to_solve():
     assert code == 3 and "UNFINISHED: the search stopped at --max-steps" in report, report
 
 
+def capped_totals_that_disagree():
+    """Each of 10,000 caps is written out in both totals."""
+    stubs = {f"stub{index}": 9 for index in range(10_000)}
+    totals = {"year_pay": 50_000, "w2_wages": 50_500}
+    rules = [f"{total} = {' + '.join(f'min({stub}, 5)' for stub in stubs)}" for total in totals]
+    code, report = run(rules, stubs | totals, verified=totals)
+    assert code == 1 and report.endswith("one of these checks fails: c0, c1.\n"), report
+
+
+def too_many_cases_to_try():
+    """One box is in 20,000 terms, and then 60 boxes need signs that make them add up to 2."""
+    terms = " + ".join(f"percent(7.5, min(x, {index}))" for index in range(10_000))
+    code, report = run([f"{terms} = 3000001"], {"x": 0})
+    assert code == 3 and "UNFINISHED: the search stopped at --max-steps" in report, report
+
+    rng = random.Random(4)
+    amounts = {f"b{index}": 0 for index in range(60)}
+    rules = [f"max({box}, -{box}) = {2 * rng.randrange(10**18)}" for box in amounts]
+    code, report = run(rules + [f"{' + '.join(amounts)} = 2"], amounts, options=["--max-boxes", "60"])
+    assert code == 3 and "UNFINISHED: the search stopped at --max-steps" in report, report
+
+
+def huge_factors_nested_twenty_deep():
+    term = "x"
+    for _ in range(10):
+        term = f"9223372036854775807 * percent(1000, max({term}, 0))"
+    code, report = run([f"y = {term}"], {"x": 1, "y": 0})
+    assert code == 1 and "x = 0  # was 1" in report, report
+    assert f"y = {92233720368547758070**10}  # was 0" in report, report
+
+
 typos_in_a_large_grid()
 verified_totals_that_disagree()
 too_many_sets_to_try()
 too_many_limits_to_solve()
+capped_totals_that_disagree()
+too_many_cases_to_try()
+huge_factors_nested_twenty_deep()
