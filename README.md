@@ -35,7 +35,23 @@ The first file has a named check on each line, and needs at least one. A check c
     income:   total_income = wages + interest
     gift_cap: 2 * gifts <= total_income - 100   # a comment
 
-The second has an entry on each line, and needs one for every box that the checks mention.
+Three more terms can stand wherever a box can, and they nest up to 20 deep. examples/return.rules has
+a whole return that uses them.
+
+    salt:    taxes_paid = min(state_tax + property_tax, 10000)
+    medical: allowed = max(0, bills - percent(7.5, agi))
+
+| Term | Value |
+|-|-|
+| `min(SUM, SUM)` | the smaller of exactly two sums |
+| `max(SUM, SUM)` | the larger of exactly two sums |
+| `percent(RATE, SUM)` | that percentage of the sum, rounded to the nearest whole number. A half goes away from zero, so 2.5 is 3 and -2.5 is -3 |
+
+A rate is from 0 to 1000, with no sign and up to four decimals, as in `50` or `7.65`. No other number
+can have decimals, and brackets can't stand by themselves. The three words are special only before
+`(`, so boxes and checks can have those names.
+
+The second file has an entry on each line, and needs one for every box that the checks mention.
 
     wages = 25000
     interest = 300 verified
@@ -55,6 +71,11 @@ If it stops with no set found, it gets `--max-steps` more to see whether anythin
 those show that nothing can, as when two verified totals disagree, it says that there is no diagnosis
 instead.
 
+Work on `min`, `max` and `percent` counts as steps. A return of 50 boxes with three mistyped figures
+takes less than a tenth of the default. The steps can run out where one check has dozens of
+percentages of one box, where several boxes have to change together to fit many roundings, or where
+showing that nothing works means adding up dozens of separate roundings or floors.
+
 | Exit code | Meaning |
 |-|-|
 | 0 | The form passes. |
@@ -66,9 +87,11 @@ instead.
 
 ## How sure it is
 
-**Proved,** for every form, and for whole numbers of any size:
+**Proved,** for every form, with or without `min`, `max` and `percent`, and for whole numbers of any
+size:
 - A form that passes every check gets no diagnosis, and one that fails any is never called passing.
-  Whether a check passes is worked out exactly.
+  Whether a check passes is worked out exactly. A percentage is never more than a half from the true
+  one, and a half goes away from zero.
 - No form is called passing unless it was put to at least one check.
 - No set that's smaller than the search's can make the form pass, even if the search is unfinished.
   Its sets all have the size that it gives, and none is listed twice.
@@ -105,8 +128,12 @@ report.
   puts its values into the form for the old checker, and checks each thing that it says.
 - That the search finishes, and finds values when there are some. It's compared with trying every
   value on small forms, and with plain arithmetic on payslips that have rates and real amounts.
+- That ordinary forms don't run out of steps: 300 drawn returns with three mistyped figures, two
+  tables of tax brackets, and 52 stubs with capped deductions whose verified totals disagree.
+- That the steps bound the time, on rules that are made to be too hard.
 - That a form with no diagnosis is told so, whichever limit stops the search, if `--max-steps` is
   enough to show just that.
 - That example values, the old blame's and the search's, are the nearest to their entries, steps
-  allowing, and that ties are in the form's order.
+  allowing, and that ties are in the form's order. A single box's value is the nearest at any limit,
+  and the larger of two that are as near.
 - Exit codes 2 and 4, and the Python itself.
