@@ -1,7 +1,9 @@
 # Notes
 
 ## Open questions
-None.
+- The ticket for `--likeliest` doesn't say what to print when there's a set to choose but a search
+  is unfinished. Its three lines alone would break rule 6, and "The only set this small." could break
+  rule 5. So the report adds the UNFINISHED lines that are described below. Is that wording right?
 
 ## Rules that must always hold
 1. Every diagnosis comes with whole-number values that pass all the checks by exact arithmetic, and
@@ -15,6 +17,8 @@ None.
 6. A search that stopped early, without showing that nothing works, is labeled UNFINISHED.
 7. No form is called passing unless it was put to at least one check.
 8. No rules can keep a search going past `--max-steps`. Work on `min`, `max` and `percent` counts.
+9. The set that `--likeliest` shows is one that the search lists without it, with the same values,
+   and none of those has more slips. The option changes nothing but the report.
 
 ## Other rules
 - A line ends with LF or CR LF, as it does for the old module. A comment that runs on past any other
@@ -58,3 +62,13 @@ None.
 - If the old blame's search is unfinished, the exit code is 3, even when there is no diagnosis.
 - If no change to unverified boxes can work, the report names some checks that can't all pass. They
   may not be the fewest that can't.
+- With `--likeliest`, of the sets with the most slips, the one that's listed first is shown. With no
+  set to choose, the report is the full one.
+- A slip is one digit changed, added or dropped, two neighboring digits swapped, or the minus sign
+  added or dropped. It goes by the numbers as they're printed, with no leading zeros. So 105 for 5
+  isn't a slip, and nor is -5 for 0 or for 15.
+- If the search for sets is unfinished, `--likeliest` chooses among those that were found, and the
+  full report's two UNFINISHED lines follow the count. It says "The only set this small." only if that
+  search is complete, and otherwise "The likeliest of 1 set."
+- `--likeliest` doesn't show the old blame. But if the search for its values is unfinished, the exit
+  code is still 3, so a last line says UNFINISHED and why.
