@@ -1,5 +1,24 @@
-// A slip is a mistyped figure that one wrong move of the fingers explains.
+// A mistyped figure is usually one slip of the keys, so the likeliest set has the most slips.
 import big { Integer }
+import ./forms { Changes, Form }
+
+// Returns the position of the first repair that has the most slips.
+pub fn likeliest(form: Form, repairs: [Changes]) -> Int? {
+  claim (result is none) == repairs.is_empty()
+  claim if result is some(best) {
+    0 <= best < repairs.size
+      and every other in repairs { slip_count(form, other) <= slip_count(form, repairs[best]) }
+      and every earlier in repairs[..best] {
+        slip_count(form, earlier) < slip_count(form, repairs[best])
+      }
+  }
+
+  repairs.find_max_by(changes => slip_count(form, changes))
+}
+
+fn slip_count(form: Form, changes: Changes) -> Int {
+  changes.count((box, example) => is_slip(form.entries[box].amount, example))
+}
 
 pub fn is_slip(entry: Int, example: Integer) -> Bool {
   entered = Integer.from_int(entry)

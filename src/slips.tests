@@ -1,3 +1,4 @@
+import ./reading { read_form }
 import ./typos { slips_of }
 
 fn is_slip_for(entry: Int, example: Str) -> Bool {
@@ -63,4 +64,23 @@ test "it agrees on any entry, for one slip and for two" (entry: Int, pick: Size)
     example = Integer.parse_decimal(typed) else continue
     expect is_slip(entry, example) == slips.has("{example}")
   }
+}
+
+// Each box was entered as 100.
+fn likeliest_of(sets: [List<Int>]) -> Int? {
+  form = read_form("c: a = b + c", "a = 100\nb = 100\nc = 100")
+  repairs = sets.map(examples => {
+    var changes = Changes()
+    for box, example in examples { changes[box] = Integer.from_int(example) }
+    changes
+  })
+
+  likeliest(form, repairs)
+}
+
+test "the set with the most slips wins, and the first of several" {
+  expect likeliest_of([[777, 777], [101, 777], [10, -100], [777, 900]]) == 2
+  expect likeliest_of([[777, 777], [101, 777], [777, 900]]) == 1
+  expect likeliest_of([[777], [888]]) == 0
+  expect likeliest_of([]) is none
 }
