@@ -17,6 +17,7 @@ data Options {
   max_boxes: BoxCount = 6,        // try sets of up to N boxes
   max_sets: Count = 20,           // list up to N sets
   max_steps: Count = 10_000_000,  // stop after N steps of work
+  likeliest: Bool,                // give just the set with the most slips of the keys
 }
 
 Options is cli.Cli { rules as "RULES", form as "FORM" }
@@ -57,7 +58,12 @@ fn run(options: Options) -> Exit {
   // What's printed is the report of the findings, and the exit code agrees with them.
   claim if succeeds {
     last diagnosis.diagnose(form, _) returned findings
-      and io.printed() == report.describe(form, findings)
+      and io.printed()
+        == if options.likeliest {
+          report.describe_likeliest(form, findings)
+        } else {
+          report.describe(form, findings)
+        }
       and result.code == match findings {
         none => 0
         some(found) => if diagnosis.stopped_early(found) { 3 } else { 1 }
@@ -82,7 +88,13 @@ fn run(options: Options) -> Exit {
     fail Failure { exit: :no_report, message: "the old checker {e.message}" }
   }
 
-  io.write_stdout(report.describe(form, findings)) catch e {
+  text = if options.likeliest {
+    report.describe_likeliest(form, findings)
+  } else {
+    report.describe(form, findings)
+  }
+
+  io.write_stdout(text) catch e {
     fail Failure { exit: :no_report, message: "the report is incomplete: {e}" }
   }
 

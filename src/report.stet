@@ -1,7 +1,9 @@
 // Words the report.
+import big { Integer }
 import ./diagnosis { Findings, stopped_early }
-import ./forms { BoxId, Changes, Form }
+import ./forms { BoxId, Changes, Entry, Form }
 import ./search { Limit, Outcome }
+import ./slips
 
 pub fn describe(form: Form, findings: Findings?) -> Text {
   // No form is called passing unless it was put to a check.
@@ -10,6 +12,35 @@ pub fn describe(form: Form, findings: Findings?) -> Text {
 
   found = findings else return "The form passes every check. There is nothing to diagnose.\n"
   [failures(form), old_section(form, found), search_section(form, found.outcome)].join("\n")
+}
+
+// Gives just the likeliest of the search's sets, or the full report if it has none.
+pub fn describe_likeliest(form: Form, findings: Findings?) -> Text {
+  proved require if findings is none { not form.checks.is_empty() }
+  claim if findings is some(found) and stopped_early(found) { result.contains("UNFINISHED") }
+
+  found = findings else return describe(form, findings)
+  best = slips.likeliest(form, found.outcome.repairs) else return describe(form, findings)
+  repair_with_slips(form, found.outcome.repairs[best]) + chosen_from(found)
+}
+
+// Says how many sets there were to choose from, and whether a search is unfinished.
+fn chosen_from(findings: Findings) -> Text {
+  claim if stopped_early(findings) { result.contains("UNFINISHED") }
+
+  outcome = findings.outcome
+  var text = if outcome.ending is :complete and outcome.repairs.size == 1 {
+    "The only set this small.\n"
+  } else {
+    "The likeliest of {outcome.repairs.size.with_noun("set")}.\n"
+  }
+
+  if outcome.ending is :unfinished(limit) { text.add(stop_notice(outcome, limit, indent: "")) }
+  if findings.old_verdict is :unfinished {
+    text.add("UNFINISHED: the search for the old checker's values stopped at {option(:steps)}.\n")
+  }
+
+  text
 }
 
 fn failures(form: Form) -> Text {
@@ -46,26 +77,34 @@ fn search_section(form: Form, outcome: Outcome) -> Text {
   var text = "Search, for the smallest sets:\n"
   for changes in outcome.repairs { text.add(repair(form, changes)) }
 
-  found = "{outcome.repairs.size.with_noun("set")} of {boxes(outcome.size)}"
   text + match outcome.ending {
-    :complete => "  Complete: found {found}. No other set this small works.\n"
+    :complete => "  Complete: found {sets_found(outcome)}. No other set this small works.\n"
     :impossible(checks) => {
       names = checks.map(check => form.checks[check].name).join(", ")
       "  Complete: there is no diagnosis.\n"
         + "  Whatever the unverified boxes hold, one of these checks fails: {names}.\n"
     }
-    :unfinished(limit) => {
-      known = match limit {
-        :boxes => "No set of up to {boxes(outcome.size)} works."
-        :sets => "Found {found}. No smaller set works, but others of this size do."
-        :steps if not outcome.repairs.is_empty() =>
-          "Found {found}. No smaller set works, but others of this size may."
-        :steps => "Nothing was found yet. A diagnosis needs at least {boxes(outcome.size)}."
-      }
-
-      "  UNFINISHED: the search stopped at {option(limit)}.\n  {known}\n"
-    }
+    :unfinished(limit) => stop_notice(outcome, limit, indent: "  ")
   }
+}
+
+fn stop_notice(outcome: Outcome, limit: Limit, indent: Str) -> Text {
+  claim result.contains("UNFINISHED")
+
+  found = sets_found(outcome)
+  known = match limit {
+    :boxes => "No set of up to {boxes(outcome.size)} works."
+    :sets => "Found {found}. No smaller set works, but others of this size do."
+    :steps if not outcome.repairs.is_empty() =>
+      "Found {found}. No smaller set works, but others of this size may."
+    :steps => "Nothing was found yet. A diagnosis needs at least {boxes(outcome.size)}."
+  }
+
+  "{indent}UNFINISHED: the search stopped at {option(limit)}.\n{indent}{known}\n"
+}
+
+fn sets_found(outcome: Outcome) -> Text {
+  "{outcome.repairs.size.with_noun("set")} of {boxes(outcome.size)}"
 }
 
 table option(limit: Limit) -> Str {
@@ -75,14 +114,29 @@ table option(limit: Limit) -> Str {
 }
 
 fn repair(form: Form, changes: Changes) -> Text {
-  var text = "  Blame {box_names(form, changes.keys())}. For example:\n"
+  var text = "  {blame_line(form, changes)}\n"
+  for box, amount in changes { text.add("    {example_line(form.entries[box], amount)}\n") }
+  text
+}
+
+fn repair_with_slips(form: Form, changes: Changes) -> Text {
+  var text = "{blame_line(form, changes)}\n"
   for box, amount in changes {
     entry = form.entries[box]
-    note = if amount.to_int() == entry.amount { "as entered" } else { "was {entry.amount}" }
-    text.add("    {entry.name} = {amount}  # {note}\n")
+    mark = if slips.is_slip(entry.amount, amount) { ", a slip" } else { "" }
+    text.add("  {example_line(entry, amount)}{mark}\n")
   }
 
   text
+}
+
+fn blame_line(form: Form, changes: Changes) -> Text {
+  "Blame {box_names(form, changes.keys())}. For example:"
+}
+
+fn example_line(entry: Entry, amount: Integer) -> Text {
+  note = if amount.to_int() == entry.amount { "as entered" } else { "was {entry.amount}" }
+  "{entry.name} = {amount}  # {note}"
 }
 
 fn box_names(form: Form, ids: [BoxId]) -> Text { ids.map(box => form.entries[box].name).join(", ") }
