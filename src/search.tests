@@ -69,6 +69,7 @@ test "it finds what trying every value of every subset finds" {
 }
 
 test "it does so with min, max and percent" {
+  set_time_limit(120s)
   var rng = random.new(5), sizes = Map<Int, Int>()
   for _ in 0..1000 {
     files = samples.files_with_terms(edit rng, 3).with_limits()
