@@ -4,6 +4,7 @@ import server/scenarios { CommandResult, run_command }
 import ./old_checker { OldChecker }
 import ./read_back
 import ./samples
+import ./typos
 
 // Runs the command on a machine that has these two files.
 fn run_on(rules: Str, form: Str, arguments: Str = "rules form") -> CommandResult {
@@ -789,4 +790,60 @@ test "--likeliest takes no value, and changes no refusal" with scenarios {
   value = each("=true", "=1", " true")
   expect run_on(sum_rules, swapped_form, "rules form --likeliest{value}").exit_code == 2
   expect run_likeliest(sum_rules, "wages = x") == run_on(sum_rules, "wages = x")
+}
+
+// Has three sums of two boxes each, and up to three of its figures mistyped.
+fn mistyped_sums(edit rng: random.Rng) -> samples.Files {
+  var rules = "", amounts = List<Text>()
+  for at in 0..9 by 3 {
+    (a, b) = (rng.between(-200, 2000), rng.between(0, 200))
+    rules.add("c{at}: b{at} + b{at + 1} = b{at + 2}\n")
+    amounts.append(["{a}", "{b}", "{a + b}"])
+  }
+
+  for _ in 0..3 {
+    edit amount = amounts[rng.below(9)]
+    slips = typos.slips_of(amount).keys().filter(typed => typed.to_int() is not none)
+    amount = slips[rng.below(slips.size)]
+  }
+
+  samples.Files { rules, entries: List.filled_by(9, box => "b{box} = {amounts[box]}\n").join("") }
+}
+
+test "--likeliest shows the full report's first set with the most slips, at any limits"
+    with scenarios {
+  set_time_limit(120s)
+  var rng = random.new(3), reports = List<Text>()
+  for _ in 0..400 {
+    files = match rng.below(8) {
+      0 => costly_blame
+      1 | 2 => samples.random_files(edit rng)
+      3 => samples.files_with_terms(edit rng, 4).with_limits()
+      else => mistyped_sums(edit rng)
+    }
+
+    max_steps = if rng.chance(0.4) { rng.between(1, 300) } else { 100_000 }
+    limits =
+      "--max-boxes {rng.between(2, 4)} --max-sets {rng.between(1, 30)} --max-steps {max_steps}"
+    full = run_on(files.rules, files.entries, "rules form {limits}")
+    expect full.stderr == "" and not full.stdout.contains("slip")
+
+    stdout = typos.likeliest_report(full.stdout)
+    expect run_likeliest(files.rules, files.entries, limits) == CommandResult { ..full, stdout }
+    reports.push(stdout)
+  }
+
+  kinds: List<Str> = [
+    "passes every check",
+    "there is no diagnosis",
+    "Nothing was found yet",
+    "No set of up to",
+    "The only set this small",
+    "The likeliest of 27 sets",
+    "others of this size do",
+    "others of this size may",
+    "the old checker's values",
+  ]
+
+  expect kinds.filter(kind => not reports.any(text => text.contains(kind))) == []
 }
