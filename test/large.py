@@ -16,6 +16,8 @@ def run(rules, amounts, verified=(), options=()):
     command = [os.environ["PROGRAM"], "rules", "form", *options]
     done = subprocess.run(command, capture_output=True, text=True, timeout=50)
     assert done.stderr == "", done.stderr
+    if "--likeliest" in options:
+        return done.returncode, done.stdout
     return done.returncode, done.stdout.partition("Search, for the smallest sets:\n")[2]
 
 
@@ -102,6 +104,19 @@ def huge_factors_nested_twenty_deep():
     assert f"y = {92233720368547758070**10}  # was 0" in report, report
 
 
+def likeliest_of_a_thousand_sets():
+    """Any of these boxes could make up the total, but only the last by swapping two digits."""
+    amounts = {f"b{index}": 99_990 for index in range(999)} | {"b999": 14_250}
+    total = sum(amounts.values()) + 27_000
+    options = ["--likeliest", "--max-sets", "1000", "--max-steps", "100000000"]
+    code, report = run([f"{' + '.join(amounts)} = {total}"], amounts, options=options)
+    assert code == 1 and report.splitlines() == [
+        "Blame b999. For example:",
+        "  b999 = 41250  # was 14250, a slip",
+        "The likeliest of 1,000 sets.",
+    ], report
+
+
 typos_in_a_large_grid()
 verified_totals_that_disagree()
 too_many_sets_to_try()
@@ -109,3 +124,4 @@ too_many_limits_to_solve()
 capped_totals_that_disagree()
 too_many_cases_to_try()
 huge_factors_nested_twenty_deep()
+likeliest_of_a_thousand_sets()
