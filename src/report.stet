@@ -19,6 +19,13 @@ pub fn describe_likeliest(form: Form, findings: Findings?) -> Text {
   proved require if findings is none { not form.checks.is_empty() }
   claim if findings is some(found) and stopped_early(found) { result.contains("UNFINISHED") }
 
+  // It begins with the set that was chosen from the search's. With none, it's the full report.
+  claim if findings is some(found) and slips.likeliest(form, found.outcome.repairs) is some(best) {
+    result.starts_with(repair_with_slips(form, found.outcome.repairs[best]))
+  } else {
+    result == describe(form, findings)
+  }
+
   found = findings else return describe(form, findings)
   best = slips.likeliest(form, found.outcome.repairs) else return describe(form, findings)
   repair_with_slips(form, found.outcome.repairs[best]) + chosen_from(found)

@@ -27,8 +27,23 @@ pub fn is_slip(entry: Int, example: Integer) -> Bool {
   is_digit_slip(typed.bytes, meant.bytes)
 }
 
-// One digit is changed, added or dropped, or two neighbors are swapped.
+// The digits are the same, but for one that's changed, dropped or added here, or a swapped pair.
+spec fn slips_at(a: [u8], b: [u8], at: Int) -> Bool {
+  if not (0 <= at <= min(a.size, b.size) and a[..at] == b[..at]) { return false }
+
+  is_changed = at < a.size == b.size and a[at + 1..] == b[at + 1..]
+  is_dropped = at < a.size and a[at + 1..] == b[at..]
+  is_added = at < b.size and a[at..] == b[at + 1..]
+  is_swapped = at + 1 < a.size == b.size
+    and a[at] == b[at + 1]
+    and a[at + 1] == b[at]
+    and a[at + 2..] == b[at + 2..]
+  is_changed or is_dropped or is_added or is_swapped
+}
+
 fn is_digit_slip(typed: [u8], meant: [u8]) -> Bool {
+  claim result == (typed != meant and any at: Int { slips_at(typed, meant, at) })
+
   same = typed.common_prefix(meant).size
   (a, b) = (typed[same..], meant[same..])
   if a.size == b.size + 1 { return a[1..] == b }
