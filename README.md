@@ -76,6 +76,25 @@ takes less than a tenth of the default. The steps can run out where one check ha
 percentages of one box, where several boxes have to change together to fit many roundings, or where
 showing that nothing works means adding up dozens of separate roundings or floors.
 
+When sets tie, `--likeliest` says where to look first. It takes no value, and can go with any other
+option. In place of the full report, it gives the listed set that has the most slips, or the first of
+those that have as many.
+
+```text
+Blame wages. For example:
+  wages = 41250  # was 14250, a slip
+The likeliest of 3 sets.
+```
+
+A box's change is a slip if its entry and its example, as they're printed, differ in just one of these
+ways: one digit is changed, added or dropped; two neighboring digits are swapped; or the minus sign is
+added or dropped. If no other set is as small, the last line is `The only set this small.` If there's
+no set to choose, the report is the full one.
+
+The searches and the exit codes are the same with it. If either search stops at a limit, `UNFINISHED`
+lines follow the count. A set that wasn't found can't be chosen, so if it stops at `--max-sets`, raise
+that.
+
 | Exit code | Meaning |
 |-|-|
 | 0 | The form passes. |
@@ -103,14 +122,19 @@ size:
 - The search never blames a verified box.
 - The old blame's values are for exactly the boxes that it blamed. If it's "not a diagnosis", no
   values for just those boxes pass.
+- `--likeliest` shows one of the search's sets, none of them has more slips, and each one before it
+  has fewer. With no set to choose, the report is the full one.
+- Two strings of digits count as a slip just when one digit is changed, added or dropped, or two
+  neighbors are swapped. Getting the digits from the numbers, and the minus sign, are only tested.
 - If either search runs out of steps, it's marked unfinished, unless it's the search for sets, has
   found none, and then shows that there is no diagnosis. A report with an unfinished search has the
   word `UNFINISHED`, and once that's printed the exit code is 3. Any other report exits with 0 if the
   form passes, and 1 if it fails.
 
 **Where the proofs stop.** They start from the form and the limits as they were read. All but the last
-end at the findings, before those are worded. They're about runs that give a report, so they don't say
-that the search will get anywhere within its steps, or that the program won't crash.
+end at the findings and the choice among them, before those are worded. They're about runs that give a
+report, so they don't say that the search will get anywhere within its steps, or that the program won't
+crash.
 
 **Checked on every run,** with a proof that no findings can skip the checks. If one fails, there's no
 report.
@@ -126,6 +150,8 @@ report.
 - That the boxes shown as the old blame are the ones that the Python named, in its order.
 - The report's words and numbers. For 600 drawn forms and limits, a test reads the printed report,
   puts its values into the form for the old checker, and checks each thing that it says.
+- The words, marks and count of `--likeliest`. For 400 drawn forms and limits, its report and exit
+  code are what a slow model works out from the full report, by making every slip in each entry.
 - That the search finishes, and finds values when there are some. It's compared with trying every
   value on small forms, and with plain arithmetic on payslips that have rates and real amounts.
 - That ordinary forms don't run out of steps: 300 drawn returns with three mistyped figures, two

@@ -1,6 +1,7 @@
 // which-box RULES FORM
 //
-// Prints the checks that a tax form fails, the old module's diagnosis and the search's.
+// Prints the checks that a tax form fails, the old module's diagnosis and the search's, or just the
+// search's likeliest set.
 import cli
 import io
 import system
