@@ -2,7 +2,7 @@
 
 ## Open questions
 - The ticket for `--likeliest` doesn't say what to print when there's a set to choose but a search
-  is unfinished. Its three lines alone would break rule 6, and "The only set this small." could break
+  is unfinished. Its short report alone would break rule 6, and "The only set this small." could break
   rule 5. So the report adds the UNFINISHED lines that are described below. Is that wording right?
 
 ## Rules that must always hold
