@@ -118,35 +118,38 @@ size:
   called complete.
 - If there's no diagnosis, then one of the named checks fails whatever the unverified boxes hold.
 - If the search stops at `--max-boxes`, no set of up to that many boxes works. If it stops at
-  `--max-sets`, it has listed that many, and another set of the same size works.
+  `--max-sets`, it has listed that many.
 - The search never blames a verified box.
 - The old blame's values are for exactly the boxes that it blamed. If it's "not a diagnosis", no
   values for just those boxes pass.
 - `--likeliest` shows one of the search's sets, none of them has more slips, and each one before it
-  has fewer. With no set to choose, the report is the full one.
+  has fewer. Counting each set's slips is only tested. With no set to choose, the report is the full
+  one.
 - Two strings of digits count as a slip just when one digit is changed, added or dropped, or two
   neighbors are swapped. Getting the digits from the numbers, and the minus sign, are only tested.
-- If either search runs out of steps, it's marked unfinished, unless it's the search for sets, has
-  found none, and then shows that there is no diagnosis. A report with an unfinished search has the
-  word `UNFINISHED`, and once that's printed the exit code is 3. Any other report exits with 0 if the
-  form passes, and 1 if it fails.
+- A search that runs out of steps is marked unfinished. The one exception is a search that has found
+  no set, and then shows that there is no diagnosis.
+- A report with an unfinished search has the word `UNFINISHED`, and exits with 3. Any other report
+  exits with 0 if the form passes, and 1 if it fails.
 
-**Where the proofs stop.** They start from the form and the limits as they were read. All but the last
-end at the findings and the choice among them, before those are worded. They're about runs that give a
-report, so they don't say that the search will get anywhere within its steps, or that the program won't
-crash.
+**Where the proofs stop.** They start from the form and the limits that the search is handed, and end
+at what it finds and which set is chosen. Except for the word `UNFINISHED`, they don't cover how that's
+worded. They're about runs that print a report, so they don't say that the search will get anywhere
+within its steps, how long a run takes, or that the program won't crash.
 
 **Checked on every run,** with a proof that no findings can skip the checks. If one fails, there's no
 report.
 - With just a diagnosis's boxes changed to its example values, the form passes every check. The
   solver's "can't pass" is proved, but the values that it finds are only checked.
-- The old checker, which reads the rules for itself, accepts those values too.
+- If the search stops at `--max-sets`, one more set of the same size makes the form pass.
+- The old checker, which reads the rules for itself, accepts each diagnosis's values too.
 - The old checker blames no verified box.
 - Each common factor that the solver gets from the library's gcd divides the numbers that it came from.
 
 **Only tested:**
-- Reading the files and the options. Generated forms and rules read back as they were written, no
-  kind of line break hides a line, and the old checker can read the rules that are accepted.
+- Reading the files and the options, and handing them to the search. Generated forms and rules read
+  back as they were written, no kind of line break hides a line, and the old checker can read the
+  rules that are accepted.
 - That the boxes shown as the old blame are the ones that the Python named, in its order.
 - The report's words and numbers. For 600 drawn forms and limits, a test reads the printed report,
   puts its values into the form for the old checker, and checks each thing that it says.
@@ -156,7 +159,8 @@ report.
   value on small forms, and with plain arithmetic on payslips that have rates and real amounts.
 - That ordinary forms don't run out of steps: 300 drawn returns with three mistyped figures, two
   tables of tax brackets, and 52 stubs with capped deductions whose verified totals disagree.
-- That the steps bound the time, on rules that are made to be too hard.
+- That the steps bound the search's time, on rules that are made to be too hard. They don't bound the
+  old checker's.
 - That a form with no diagnosis is told so, whichever limit stops the search, if `--max-steps` is
   enough to show just that.
 - That example values, the old blame's and the search's, are the nearest to their entries, steps
