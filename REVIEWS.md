@@ -48,3 +48,45 @@ These are as the ticket, README.md or NOTES.md says, but could hurt a user.
   breaks, byte-order marks and other encodings.
 - Files that were doubled, swapped, cut short, linked or piped, a full disk, and a missing main.foreign.
 - Sums, chains and caps of 1,000 and 10,000 boxes, and loan tables of up to 360 months.
+
+## 2027-01-09, a second review, of 09fbb13
+
+No new bug was found. The code is the same as in the review above, so its bug is still open.
+
+### For the owner to decide
+NOTES.md allows the first of these, and the second is labeled UNFINISHED, but they could hurt a user.
+- **A form of five boxes can get a wild example at the default limits, with no mark.** The rules are:
+
+      x: p = percent(33.3333, a) + percent(33.3333, b)
+      y: q = percent(41.6667, a) + percent(41.6667, b)
+      z: total = a + b
+
+  Enter `a = 442328` and `b = 304144`, with `p = 248794`, `q = 310992` and `total = 746380` verified.
+  The report is "Complete" in 0.2 seconds, with `a = 1384566` and `b = -638186`. But `a = 442283` and
+  `b = 304097` pass, each within 50 of its entry. No `--max-steps` helps, since the examples' steps
+  stop at 10 million. A scratch copy without that cap gave the near values in 0.6 seconds. Of 416 such
+  forms with a rate of 33.3333, 11 had an example that wasn't the nearest. None was seen in 784 whose
+  rates had at most two decimals.
+- **One typo in a box that a few hundred rows share isn't found.** Take 200 checks like
+  `tax1 = percent(20, max(0, pay1 - allowance))`, with pays of 15100, 15200 and so on, and taxes that
+  are right for an allowance of 12570. Enter `allowance = 21570`. Both searches stop at `--max-steps`
+  with no values, though the old module names the right box. It's found with 100 rows. With 1,000, a
+  hundred times the default steps aren't enough. README.md's list of where steps run out doesn't have
+  this case, since each check has just one percentage.
+
+### What was tried
+- 4,500 forms of 13 realistic kinds, such as payrolls, VAT, credits, partners' shares, depreciation,
+  carried losses, grids and ledgers. Each had one to four slips, some in verified boxes. Every example
+  passed a separate evaluator and spared the verified boxes. 11 ran out of steps, and said so. On 1,040
+  more, the old blame's boxes and their order were those that legacy/formcheck.py gives by itself.
+- 5,000 random forms of 6 to 14 boxes, built from a known answer, with amounts up to 10^15. None
+  crashed or missed that answer when it was among the smallest. Shuffling both files changed no
+  complete list, and at random limits `--likeliest` exited with 3 just when it said UNFINISHED. Each
+  full report was the same as that of 342c047, from before `--likeliest`.
+- README.md's costs. 6,000 fillings of examples/return.rules with three slips never needed more than
+  a tenth of the default steps. Eight kinds of form of 10 to 3,000 rows each took under a second and
+  240 MB. At a hundred times the default steps, the worst of 12 took 74 seconds and 3.8 GB.
+- A payroll of 400,000 rows with one typo, which got its four sets in 51 seconds.
+- An empty environment, hostile Python settings and modules, closed streams, a deleted folder, the
+  program run through a link, 16 runs at once, and NUL in comments. Killing the program while the old
+  module was busy left nothing running.
