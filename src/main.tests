@@ -595,10 +595,23 @@ test "there is no diagnosis when a verified figure is above its cap" with scenar
     == CommandResult { exit_code: 1, stdout }
 }
 
-test "a comma in a number is refused inside a min" with scenarios {
-  rules = "floor: paid >= 0\ncap: allowed = min(paid, 10,000)\n"
-  expect run_on(rules, "paid = 12000\nallowed = 0\n")
-    == CommandResult { exit_code: 2, stderr: "which-box: rules:2: min takes exactly two sums\n" }
+test "a comma that could be in a number is refused" with scenarios {
+  right = each("min(paid, 10,000)", "min(paid + 10,000)", "max(0,100 - paid)")
+  message = "a number can't have a comma. If this one separates, a blank after the comma mends it"
+  expect run_on("floor: paid >= 0\ncap: allowed = {right}\n", "paid = 5000\nallowed = 0\n")
+    == CommandResult { exit_code: 2, stderr: "which-box: rules:2: {message}\n" }
+}
+
+test "any other comma separates, and a comment can have any" with scenarios {
+  rules = """
+    a: w = min(line1,500)  # not 1,500
+    b: x = max(0, 100 - used)
+    c: y = max(0,1000 - used)
+    d: z = percent(50,used)
+    """
+
+  expect run_on(rules, "line1 = 700\nused = 40\nw = 500\nx = 60\ny = 960\nz = 20\n")
+    == CommandResult { stdout: "The form passes every check. There is nothing to diagnose.\n" }
 }
 
 const sum_rules = "income: total = wages + interest\n"
