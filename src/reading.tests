@@ -254,3 +254,48 @@ test "however its lines end, a file is read whole or refused" (lines: List<Writt
 test "a stray line break that hides nothing is allowed" {
   expect read_form("c: a = 1 # why\r\r\n# the end\r", "a = 1").checks.size == 1
 }
+
+fn is_refused_for_a_comma(rules: Str) -> Bool {
+  mistake_in(rules, "a = 1\nline1 = 2\nb_22 = 3") is some(mistake)
+    and mistake.source is :rules
+    and mistake.message.contains("a blank after the comma")
+}
+
+test "a number with thousands commas is refused wherever it's written" (size: u32, places: u8) {
+  number = (1000 + Int(size) % 10.pow(Int(places) % 10)).with_commas()
+  term = each("#", "-#", "a + #", "# - a", "# * a").replace("#", number)
+  around = each("#", "min(#)", "max(#, a)", "min(a,#)", "percent(#)", "percent(5, max(#))")
+  side = around.replace("#", term)
+  expect is_refused_for_a_comma("c: a = {side}") and is_refused_for_a_comma("c:{side}>=a # why")
+}
+
+test "a comma is refused only right between a number and three digits" {
+  (start, ends_in_number) = each(
+    ("min(7", true),
+    ("max(a-12345", true),
+    ("percent(7.5", true),
+    ("min(7 ", false),
+    ("min(line1", false),
+    ("min(2*b_22", false),
+    ("min(max(a, 7)", false),
+  )
+
+  (end, has_three_digits) = each(
+    ("000", true),
+    ("100-a", true),
+    ("100*a", true),
+    ("10", false),
+    ("1000", false),
+    (" 100", false),
+    ("\t100", false),
+    ("-100", false),
+    ("a", false),
+  )
+
+  rules = "c: a = {start},{end})"
+  if ends_in_number and has_three_digits {
+    expect is_refused_for_a_comma(rules)
+  } else {
+    expect mistake_in(rules, "a = 1\nline1 = 2\nb_22 = 3") is none
+  }
+}
