@@ -30,8 +30,9 @@
   example values can be of any size, so an example beyond 64 bits can't be pasted into the form.
 - `min` and `max` take exactly two sums. `percent` takes a rate from 0 to 1000, with up to four
   decimals, and one sum. It rounds by itself, with a half going away from zero. They nest 20 deep.
-- Those three words are special only in lower case and before `(`. A comma always separates, so
-  `min(10,000)` is the smaller of 10 and 0.
+- Those three words are special only in lower case and before `(`.
+- A rate counts as a number before a comma, so `percent(50,100)` is refused. A line's comma is
+  reported before any other mistake in its check.
 - A value may be negative, unless a check such as `tips >= 0` forbids it.
 - A box that's entered twice is refused, and so are two checks with one name. A box that no check
   mentions is allowed.

@@ -51,6 +51,9 @@ A rate is from 0 to 1000, with no sign and up to four decimals, as in `50` or `7
 can have decimals, and brackets can't stand by themselves. The three words are special only before
 `(`, so boxes and checks can have those names.
 
+A comma that has a number directly before it and exactly three digits directly after it is refused,
+since it could be a thousands comma. So write `10000`, and `max(0, 100 - used)` with a blank.
+
 The second file has an entry on each line, and needs one for every box that the checks mention.
 
     wages = 25000

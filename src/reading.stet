@@ -85,6 +85,12 @@ fn read_entry(edit input: Scanner) -> Entry {
 }
 
 fn read_check(edit input: Scanner, boxes: Map<Text, BoxId>) -> Check {
+  if has_thousands_comma(input.rest) {
+    fail input.error(
+      "a number can't have a comma. If this one separates, a blank after the comma mends it"
+    )
+  }
+
   name = read_name(edit input, "the name of a check")
   if not input.eat_token(":") { fail input.error("expected : after the name of the check") }
   left = read_sum(edit input, boxes, 0)
@@ -93,6 +99,18 @@ fn read_check(edit input: Scanner, boxes: Map<Text, BoxId>) -> Check {
   if input.skip_to_token() is not none { fail input.error("expected +, - or the end of the line") }
 
   Check { name, left, relation, right }
+}
+
+// Such a comma would be taken to separate two sums, so `min(a + 10,000)` would be at most 0.
+fn has_thousands_comma(check: Str) -> Bool {
+  var input = scan.new(check)
+  while not input.is_at_end() {
+    word = input.eat_while(name_bytes)
+    is_number = not word.is_empty() and word.bytes.all(byte => byte.is_digit())
+    if input.next() == ',' and is_number and input.rest.bytes.skip(0, digits) == 3 { return true }
+  }
+
+  false
 }
 
 fn read_relation(edit input: Scanner) -> Relation {

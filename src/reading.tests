@@ -75,7 +75,7 @@ test "a mistake in a min, a max or a percent is reported with its line" {
     ("min(a, 1))", "a ) has no ( before it"),
     ("min()", "min takes exactly two sums"),
     ("max(a)", "max takes exactly two sums"),
-    ("min(a, 10,000)", "min takes exactly two sums"),
+    ("min(a, 10, 0)", "min takes exactly two sums"),
     ("min(a, 1,)", "expected the name of a box"),
     ("min(a, b)", "the form has no box named b"),
     ("min", "the form has no box named min"),
@@ -166,16 +166,21 @@ fn written(sum: WrittenSum, gap: Str) -> Text {
     text.add(match term.operand {
       :number => "{size}"
       :box(box) => names[box]
-      :min(a, b) => "min{gap}({written(a, gap)}{gap},{written(b, gap)}{gap})"
-      :max(a, b) => "max{gap}({written(a, gap)}{gap},{written(b, gap)}{gap})"
+      :min(a, b) => "min{gap}({written(a, gap)}{gap},{after_comma(b, gap)}{gap})"
+      :max(a, b) => "max{gap}({written(a, gap)}{gap},{after_comma(b, gap)}{gap})"
       :percent(rate, a) => {
         digits = "{rate / 10_000}.{(rate % 10_000).zero_pad(4)}"
-        "percent{gap}({gap}{digits}{gap},{written(a, gap)}{gap})"
+        "percent{gap}({gap}{digits}{gap},{after_comma(a, gap)}{gap})"
       }
     })
   }
 
   text
+}
+
+// Three digits need a blank, or they could be the end of a number.
+fn after_comma(sum: WrittenSum, gap: Str) -> Text {
+  if 100 <= sum[0].factor <= 999 { " {written(sum, gap)}" } else { written(sum, gap) }
 }
 
 fn terms_of(sum: WrittenSum) -> List<Term> {
