@@ -117,6 +117,29 @@ def likeliest_of_a_thousand_sets():
     ], report
 
 
+def payroll(rows, typos):
+    """Any of a row's four boxes could explain its typo."""
+    rules = [f"net{row} = pay{row} - tax{row} - dues{row}" for row in range(rows)]
+    amounts = {}
+    for row in range(rows):
+        pay = 14250 if row < typos else 41250
+        amounts |= {f"pay{row}": pay, f"tax{row}": 4817, f"dues{row}": 312, f"net{row}": 36121}
+    return rules, amounts
+
+
+def many_ties_on_a_large_form():
+    rules, amounts = payroll(6000, typos=6)
+    code, report = run(rules, amounts, options=["--likeliest", "--max-sets", "5000"])
+    assert code == 1 and report.splitlines() == [
+        "Blame pay0, pay1, pay2, pay3, pay4, pay5. For example:",
+        *(f"  pay{row} = 41250  # was 14250, a slip" for row in range(6)),
+        "The likeliest of 4,096 sets.",
+    ], report
+
+    code, report = run(rules, amounts, options=["--max-sets", "5000"])
+    assert code == 1 and report.count("For example:") == 4096, report[-500:]
+
+
 typos_in_a_large_grid()
 verified_totals_that_disagree()
 too_many_sets_to_try()
@@ -125,3 +148,4 @@ capped_totals_that_disagree()
 too_many_cases_to_try()
 huge_factors_nested_twenty_deep()
 likeliest_of_a_thousand_sets()
+many_ties_on_a_large_form()
