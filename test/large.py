@@ -5,6 +5,7 @@ import os
 import random
 import re
 import subprocess
+import time
 
 
 def run(rules, amounts, verified=(), options=()):
@@ -140,6 +141,31 @@ def many_ties_on_a_large_form():
     assert code == 1 and report.count("For example:") == 4096, report[-500:]
 
 
+def seconds_to_list(rules, amounts, sets):
+    start = time.monotonic()
+    _, report = run(rules, amounts, options=["--max-boxes", "10", "--max-sets", str(sets)])
+    assert report.count("For example") == sets, report[-500:]
+    return time.monotonic() - start
+
+
+def checks_that_a_set_leaves_alone_cost_it_nothing():
+    """Many sets and many checks cost about what each does alone, and not their product."""
+    kinds = [
+        (["a# = b# + c#"], 7, {"a": 9, "b": 1, "c": 2}),
+        (["a# <= b#", "b# >= 0"], 10, {"a": 9, "b": 1}),
+        (["a# = percent(50, max(0, b# - c#))"], 7, {"a": 9, "b": 8, "c": 2}),
+    ]
+    for lines, rows, wrong in kinds:
+        rules = [line.replace("#", str(row)) for row in range(rows) for line in lines]
+        amounts = {f"{box}{row}": wrong[box] for row in range(rows) for box in wrong}
+        more_rules = [line.replace("#", f"_{row}") for row in range(5000) for line in lines]
+        more_amounts = {f"{box}_{row}": 0 for row in range(5000) for box in wrong}
+        large = (rules + more_rules, amounts | more_amounts)
+        apart = seconds_to_list(rules, amounts, 1000) + seconds_to_list(*large, 1)
+        together = seconds_to_list(*large, 1000)
+        assert together < 1 + 5 * apart, (lines, apart, together)
+
+
 typos_in_a_large_grid()
 verified_totals_that_disagree()
 too_many_sets_to_try()
@@ -149,3 +175,4 @@ too_many_cases_to_try()
 huge_factors_nested_twenty_deep()
 likeliest_of_a_thousand_sets()
 many_ties_on_a_large_form()
+checks_that_a_set_leaves_alone_cost_it_nothing()
