@@ -60,8 +60,8 @@ pub fn diagnose(form: Form, limits: Limits) -> Findings? {
 
   // The old checker accepted each set of values.
   claim if succeeds and result is some(findings) {
-    every changes in findings.outcome.repairs { confirm(form, changes) returned _ }
-      and if findings.old_verdict is :works(changes) { confirm(form, changes) returned _ }
+    every changes in findings.outcome.repairs { confirm(form, _, changes) returned _ }
+      and if findings.old_verdict is :works(changes) { confirm(form, _, changes) returned _ }
   }
 
   with OldChecker = old_checker.CrashGuard {} {
@@ -82,8 +82,8 @@ pub fn diagnose(form: Form, limits: Limits) -> Findings? {
     if old_verdict is :works(changes) { old_verdict = :works(repairer.nearest(changes, steps)) }
     outcome = Outcome { ..found, repairs: found.repairs.map(each => repairer.nearest(each, steps)) }
 
-    if old_verdict is :works(changes) { confirm(form, changes) }
-    for changes in outcome.repairs { confirm(form, changes) }
+    if old_verdict is :works(changes) { confirm(form, repairer, changes) }
+    for changes in outcome.repairs { confirm(form, repairer, changes) }
     proof search.keeps_truth(form, first_found, outcome)
 
     Findings { old_blame, old_verdict, outcome }
@@ -105,7 +105,8 @@ fn judge_blame(repairer: Repairer, boxes: [BoxId], limits: Limits) -> OldVerdict
   }
 }
 
-fn confirm(form: Form, changes: Changes) {
+fn confirm(form: Form, repairer: Repairer, changes: Changes) {
+  proved require repairer.form == form
   claim if succeeds { is_sound(form, changes) }
   claim if succeeds {
     last OldChecker.failed_checks(rules, values) returned :ok(names)
@@ -118,7 +119,7 @@ fn confirm(form: Form, changes: Changes) {
     panic("a repair changes a verified box")
   }
 
-  if not form.passes(changes) { panic("a repair doesn't pass the checks") }
+  if not repairer.passes(form, changes) { panic("a repair doesn't pass the checks") }
 
   rejected = old_checker.failed_checks(form, changes)
   if not rejected.is_empty() {

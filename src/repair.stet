@@ -3,8 +3,8 @@ import big { Integer }
 import ./budget { Budget }
 import ./cases { System }
 import ./forms {
-  BoxId, Changes, Check, Form, amount_after, changes_just, exact_total, has_same_boxes, holds,
-  spares_verified,
+  BoxId, Changes, Check, Form, all_hold, amount_after, changes_just, exact_total, has_same_boxes,
+  holds, spares_verified,
 }
 import ./linear { Linear, Point, Values }
 import ./nearest
@@ -33,6 +33,14 @@ pub type Repairer {
       and @unknowns.decide(condition.sum, @boxes_by_check[id])
   }
   claim every id in @failed_checks { is_failed(@form, Map(), id) }
+  claim every id, check in @form.checks { @failed_checks.has(id) or holds(@form, Map(), check) }
+  claim every id, boxes in @boxes_by_check {
+    every box in boxes { is_indexed(@checks_by_box, box, id) }
+  }
+
+spec fn is_indexed(checks_by_box: [List<CheckId>], box: BoxId, id: Int) -> Bool {
+  checks_by_box.get(box) is some(checks) and any each in checks { each == id }
+}
 
 // A check that fails can't pass until one of its boxes changes.
 pub proof fn Repairer.failure_blocks(self, id: CheckId) {
@@ -131,6 +139,10 @@ pub fn Repairer.new(form: Form) -> Repairer {
       condition.origins == [earlier] and stands_for(unknowns, condition, form, form.checks[earlier])
     }
 
+    invariant every earlier in 0..id {
+      failed_checks.has(earlier) or holds(form, Map(), form.checks[earlier])
+    }
+
     sum = margin(edit unknowns, form, check)
     conditions.push(Condition { sum, is_equation: check.relation is :equal, origins: [id] })
     if not form.passes_check(Map(), check) { failed_checks.push(id) }
@@ -178,6 +190,44 @@ pub fn Repairer.boxes_in(self, check: CheckId) -> List<BoxId> {
   claim every box: BoxId { result.has(box) == @involves(check, box) }
 
   @boxes_by_check[check]
+}
+
+// Returns the checks that may fail once these boxes change. Any other passes now, and will still
+// pass.
+fn Repairer.affected_by(self, boxes: [BoxId]) -> Set<CheckId> {
+  claim every id in @failed_checks { result.has(id) }
+  claim every box in boxes {
+    every id: CheckId {
+      if is_indexed(@checks_by_box, box, id) { result.has(id) }
+    }
+  }
+
+  var affected = Set.of(@failed_checks)
+  for box in boxes { affected.extend(@checks_by_box[box]) }
+  affected
+}
+
+// Gives the same answer as `form.passes`, in a time that doesn't grow with the rest of the form.
+pub fn Repairer.passes(self, form: Form, changes: Changes) -> Bool {
+  proved require @form == form
+  claim result == all_hold(form, changes)
+
+  affected = @affected_by(changes.keys())
+  prove every id, check in form.checks { affected.has(id) or holds(form, changes, check) } by {
+    if not affected.has(id) { @still_holds(changes, id) }
+  }
+
+  affected.all(id => form.passes_check(changes, form.checks[id]))
+}
+
+proof fn Repairer.still_holds(self, changes: Changes, id: CheckId) {
+  require id < @conditions.size and holds(@form, Map(), @form.checks[id])
+  require every box in @boxes_by_check[id] { not changes.has(box) }
+  claim holds(@form, changes, @form.checks[id])
+
+  (moved, still) = (@moves(changes, changes.keys()), @moves(changes, []))
+  prove has_moves(moved, @form, changes) and has_moves(still, @form, Map())
+  @unknowns.sum_agrees(@conditions[id].sum, @boxes_by_check[id], moved, still)
 }
 
 // A repair has a value for each of `boxes`, in their order, even if that's what was entered. For a
@@ -255,13 +305,9 @@ fn Repairer.system_for(self, boxes: [BoxId], edit budget: Budget) -> System {
     }
   }
 
-  // Any other check passes now, and will still pass.
-  var affected = Set.of(@failed_checks)
-  for box in boxes { affected.extend(@checks_by_box[box]) }
-
   (free, derived) = @unknowns.freed_by(boxes, edit budget)
   var conditions = List<Condition>()
-  for id in affected {
+  for id in @affected_by(boxes) {
     invariant every condition in conditions { @is_narrowed(condition, boxes) }
 
     whole = @conditions[id]

@@ -306,7 +306,7 @@ fn Search.record(edit self, take changes: Changes) {
   claim if fails Stop(stop) { @may_stop(stop.ending) }
 
   // The solver's values aren't proved. Even a set that's over the limit is reported to exist.
-  if not @form.passes(changes) { panic("a repair doesn't pass the checks") }
+  if not @repairer.passes(@form, changes) { panic("a repair doesn't pass the checks") }
 
   prove is_sound(@form, changes) and changes.size == @size and not is_listed(changes, @repairs)
   prove every wanted: Changes {
