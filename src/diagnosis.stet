@@ -2,7 +2,7 @@
 // values is checked here, and by the old checker, before it's handed on.
 import ./budget { Budget }
 import ./forms { BoxId, Changes, Form, all_hold, changes_just, is_sound, may_blame }
-import ./old_checker { Fault, OldChecker, values_after }
+import ./old_checker { Fault, OldChecker }
 import ./repair { Repairer }
 import ./search { Limits, Outcome }
 
@@ -60,8 +60,10 @@ pub fn diagnose(form: Form, limits: Limits) -> Findings? {
 
   // The old checker accepted each set of values.
   claim if succeeds and result is some(findings) {
-    every changes in findings.outcome.repairs { confirm(form, _, changes) returned _ }
-      and if findings.old_verdict is :works(changes) { confirm(form, _, changes) returned _ }
+    last old_checker.confirm(checked, examples) returned _
+      and checked == form
+      and (every changes in findings.outcome.repairs { examples.has(changes) })
+      and if findings.old_verdict is :works(changes) { examples.has(changes) }
   }
 
   with OldChecker = old_checker.CrashGuard {} {
@@ -82,8 +84,10 @@ pub fn diagnose(form: Form, limits: Limits) -> Findings? {
     if old_verdict is :works(changes) { old_verdict = :works(repairer.nearest(changes, steps)) }
     outcome = Outcome { ..found, repairs: found.repairs.map(each => repairer.nearest(each, steps)) }
 
-    if old_verdict is :works(changes) { confirm(form, repairer, changes) }
-    for changes in outcome.repairs { confirm(form, repairer, changes) }
+    var examples = copy outcome.repairs
+    if old_verdict is :works(changes) { examples.push(changes) }
+    for changes in examples { check_example(form, repairer, changes) }
+    old_checker.confirm(form, examples)
     proof search.keeps_truth(form, first_found, outcome)
 
     Findings { old_blame, old_verdict, outcome }
@@ -105,26 +109,15 @@ fn judge_blame(repairer: Repairer, boxes: [BoxId], limits: Limits) -> OldVerdict
   }
 }
 
-fn confirm(form: Form, repairer: Repairer, changes: Changes) {
+fn check_example(form: Form, repairer: Repairer, changes: Changes) {
   proved require repairer.form == form
-  claim if succeeds { is_sound(form, changes) }
-  claim if succeeds {
-    last OldChecker.failed_checks(rules, values) returned :ok(names)
-      and rules == form.rules_text
-      and values == values_after(form, changes)
-      and names.is_empty()
-  }
+  claim is_sound(form, changes)
 
   if changes.any((box, _) => form.entries[box].is_verified) {
     panic("a repair changes a verified box")
   }
 
   if not repairer.passes(form, changes) { panic("a repair doesn't pass the checks") }
-
-  rejected = old_checker.failed_checks(form, changes)
-  if not rejected.is_empty() {
-    fail Fault { message: "rejects values that should pass {rejected.join(", ")}" }
-  }
 }
 
 pub fn Findings.is_finished(self) -> Bool {

@@ -167,14 +167,17 @@ test "a single box's example is the nearest, and the larger of two, however few 
   expect shown > 200 and unfinished > 200
 }
 
-// The old checker is asked about the form, then the old blame's values, then the search's two sets.
-test "there are no findings if the old checker objects at any point" {
-  answers: List<List<Text>> = [["p"], [], [], []]
-  objection = each(0..4)
-  for call, answer in answers {
-    OldChecker.failed_checks.answer_next(:ok(if call == objection { ["other"] } else { answer }))
-  }
+test "there are no findings if the old checker objects to the form as entered" {
+  OldChecker.failed_checks.answer_next(:ok(["other"]))
+  expect diagnose(read_form("p: a = b", "a = 1\nb = 2"), generous) fails Fault { .. }
+}
 
+// It's asked about the search's two sets, and the old blame's values.
+test "nor are there if it objects to any example, or leaves one out" {
+  var answers = List.filled(3, List<Text>())
+  objection = each(0..4)
+  if objection < 3 { answers[objection].push("p") } else { answers.truncate(2) }
+  OldChecker.failed_after_each.answer_next(:ok(answers))
   expect diagnose(read_form("p: a = b", "a = 1\nb = 2"), generous) fails Fault { .. }
 }
 
@@ -183,9 +186,18 @@ type DyingChecker { fatal_question: Text }
 
 DyingChecker is OldChecker {
   fn failed_checks(self, _rules: Str, values: [BoxValue]) -> OldChecker.failed_checks {
-    (a, b) = (values[0].amount, values[1].amount)
-    if @fatal_question == "{a} = {b}" { panic("the process ended") }
-    :ok(if a == b { [] } else { ["p"] })
+    if @fatal_question == "form" { panic("the process ended") }
+    :ok(if values[0].amount == values[1].amount { [] } else { ["p"] })
+  }
+
+  fn failed_after_each(
+    self,
+    _rules: Str,
+    _values: [BoxValue],
+    examples: [List<BoxValue>],
+  ) -> OldChecker.failed_after_each {
+    if @fatal_question == "examples" { panic("the process ended") }
+    :ok(examples.map(_ => List<Text>()))
   }
 
   fn blame(self, _rules: Str, _values: [BoxValue], _verified: [Text]) -> OldChecker.blame {
@@ -194,11 +206,11 @@ DyingChecker is OldChecker {
   }
 }
 
-// It's asked about the form, for its blame, about that blame's values, and about the search's.
+// It's asked about the form, for its blame, and about the examples.
 test "it's a fault of the old checker's if its process dies at any point" {
   sim.allow_panics(1)
   form = read_form("p: a = b", "a = 1\nb = 2")
-  with OldChecker = DyingChecker { fatal_question: each("1 = 2", "blame", "2 = 2", "1 = 1") } {
+  with OldChecker = DyingChecker { fatal_question: each("form", "blame", "examples") } {
     expect diagnose(form, generous) fails Fault { message: "crashed" }
   }
 }

@@ -13,6 +13,10 @@ pub port OldChecker {
   failed_checks(rules: Str, values: [BoxValue]) within forever
     -> ok(List<Text>) | failed(glue.LibraryError)
 
+  // Each example has new values for some boxes, and gets its own list of failed checks.
+  failed_after_each(rules: Str, values: [BoxValue], examples: [List<BoxValue>]) within forever
+    -> ok(List<List<Text>>) | failed(glue.LibraryError)
+
   blame(rules: Str, values: [BoxValue], verified: [Text]) within forever
     -> ok(List<Text>) | failed(glue.LibraryError)
 }
@@ -23,6 +27,17 @@ pub data CrashGuard {}
 pub CrashGuard is OldChecker {
   fn failed_checks(self, rules: Str, values: [BoxValue]) -> OldChecker.failed_checks {
     tasks.isolated(() => OldChecker.failed_checks(rules, values)) catch _ { :malformed }
+  }
+
+  fn failed_after_each(
+    self,
+    rules: Str,
+    values: [BoxValue],
+    examples: [List<BoxValue>],
+  ) -> OldChecker.failed_after_each {
+    tasks.isolated(() => OldChecker.failed_after_each(rules, values, examples)) catch _ {
+      :malformed
+    }
   }
 
   fn blame(self, rules: Str, values: [BoxValue], verified: [Text]) -> OldChecker.blame {
@@ -56,6 +71,51 @@ pub fn failed_checks(form: Form, changes: Changes) -> List<Text> {
     :failed(e) => fail Fault { message: "failed: {e.message}" }
     :malformed => fail Fault { message: "crashed" }
     :timed_out | :canceled => fail Fault { message: "didn't answer" }
+  }
+}
+
+// The values are the changes, under their boxes' names.
+pub spec fn spells_out(values: [BoxValue], form: Form, changes: Changes) -> Bool {
+  values.size == changes.size and every index, box in changes.keys() {
+    box < form.entries.size
+      and values[index].name == form.entries[box].name
+      and values[index].amount.value() == forms.amount_after(form, changes, box)
+  }
+}
+
+fn named_values(form: Form, changes: Changes) -> List<BoxValue> {
+  claim spells_out(result, form, changes)
+
+  changes.keys()
+    .map(box => BoxValue { name: form.entries[box].name, amount: form.amount(changes, box) })
+}
+
+// Fails unless the old module accepts each example. They go together, so that it reads the form
+// once.
+pub fn confirm(form: Form, examples: [Changes]) {
+  claim if succeeds {
+    last OldChecker.failed_after_each(rules, values, sent) returned :ok(answers)
+      and rules == form.rules_text
+      and values == values_after(form, Map())
+      and sent.size == examples.size == answers.size
+      and every index, changes in examples {
+        spells_out(sent[index], form, changes) and answers[index].is_empty()
+      }
+  }
+
+  named = examples.map(changes => named_values(form, changes))
+  answers = match OldChecker.failed_after_each(form.rules_text, values_after(form, Map()), named) {
+    :ok(answers) => answers
+    :failed(e) => fail Fault { message: "failed: {e.message}" }
+    :malformed => fail Fault { message: "crashed" }
+    :timed_out | :canceled => fail Fault { message: "didn't answer" }
+  }
+
+  if answers.size != examples.size { fail Fault { message: "didn't answer for each example" } }
+  for rejected in answers {
+    if not rejected.is_empty() {
+      fail Fault { message: "rejects values that should pass {rejected.join(", ")}" }
+    }
   }
 }
 

@@ -49,12 +49,39 @@ test "it's given changed values, of any size" {
   form = read_form("c: a = -9223372036854775807 * b", "a = 0\nb = 1000")
   amount = Integer.from_int(-9223372036854775807).mul_int(1000)
   expect failed_checks(form, Map.of_pairs([(BoxId(0), amount)])) == []
+  confirm(form, [Map.of_pairs([(BoxId(0), amount)])])
+}
+
+test "examples that it's given together get the answers that they'd get in the whole form" {
+  var rng = random.new(2), passed = 0
+  for _ in 0..300 {
+    files = samples.files_with_terms(edit rng, 6)
+    form = read_form(files.rules, files.entries)
+    examples = List.filled_by(10, _ => {
+      var changes = Changes()
+      for _ in 0..rng.below(3) {
+        changes[BoxId(rng.below(6))] = Integer.from_int(rng.between(-3, 3))
+      }
+
+      changes
+    })
+
+    alone = examples.map(changes => failed_checks(form, changes))
+    named = examples.map(changes => named_values(form, changes))
+    expect OldChecker.failed_after_each(form.rules_text, values_after(form, Map()), named)
+        is :ok(together)
+      and together == alone
+    passed += alone.count(names => names.is_empty())
+  }
+
+  expect passed > 100
 }
 
 test "an exception is reported" {
   form = Form { entries: [], checks: [], rules_text: "nonsense" }
   expect failed_checks(form, Map()) fails Fault { .. }
   expect blame(form) fails Fault { .. }
+  expect confirm(form, []) fails Fault { .. }
 }
 
 test "blame for a verified box or an unknown one is refused" {
