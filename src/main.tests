@@ -860,3 +860,74 @@ test "--likeliest shows the full report's first set with the most slips, at any 
 
   expect kinds.filter(kind => not reports.any(text => text.contains(kind))) == []
 }
+
+const thirds = samples.Files {
+  rules: """
+    x: p = percent(33.3333, a) + percent(33.3333, b)
+    y: q = percent(41.6667, a) + percent(41.6667, b)
+    z: total = a + b
+    """,
+  entries: """
+    a = 442328
+    b = 304144
+    p = 248794 verified
+    q = 310992 verified
+    total = 746380 verified
+    """,
+}
+
+test "an example is near its entries when two boxes have to fit fine rates" with scenarios {
+  stdout = """
+    The form fails 3 of 3 checks:
+      x: needs 248794 = 248824
+      y: needs 310992 = 311030
+      z: needs 746380 = 746472
+
+    Old checker, by the most-mentioned box:
+      Not a diagnosis: it blames a,
+      but no values for just those boxes pass every check.
+
+    Search, for the smallest sets:
+      Blame a, b. For example:
+        a = 442283  # was 442328
+        b = 304097  # was 304144
+      Complete: found 1 set of 2 boxes. No other set this small works.
+
+    """
+
+  expect run_on(thirds.rules, thirds.entries) == CommandResult { exit_code: 1, stdout }
+}
+
+// Both `a` and `b` have to change. So does any one of the five boxes in each of five other checks.
+fn two_rates_and_many_ties() -> samples.Files {
+  var rules = "t: t = percent(12, a) + percent(22, b)\nca: a <= 50000\ncb: b <= 50000\n"
+  var entries = "t = 7000 verified\na = 90000\nb = 80000\n"
+  for row in 0..5 {
+    boxes = List.filled_by(5, column => "r{row}c{column}")
+    rules.add("row{row}: {boxes.join(" + ")} = 60\n")
+    for box in boxes { entries.add("{box} = 10\n") }
+  }
+
+  samples.Files { rules, entries }
+}
+
+test "raising --max-sets doesn't make the examples worse" with scenarios {
+  (limits, count) =
+    each(("", 20), (" --max-sets 5000", 3125), (" --max-sets 5000 --max-steps 100000000", 3125))
+
+  files = two_rates_and_many_ties()
+  report = run_on(files.rules, files.entries, "rules form --max-boxes 7{limits}").stdout
+  example = ". For example:\n    a = 27062  # was 90000\n    b = 17061  # was 80000\n"
+  expect report.count(example) == count + 1
+}
+
+test "an example that ran out of steps says that nearer values may work" with scenarios {
+  heading = "Blame wages, tips. For example, though nearer values may work:\n"
+  full = run_on(tips_rules, tips_form, "rules form --max-steps 100")
+  expect full.stdout.count("  {heading}") == 2
+  expect full.exit_code == 1 and not full.stdout.contains("UNFINISHED")
+
+  short = run_likeliest(tips_rules, tips_form, "--max-steps 100")
+  expect short.stdout.starts_with(heading) and short.stdout.ends_with("The only set this small.\n")
+  expect short.exit_code == 1
+}
