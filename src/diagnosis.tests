@@ -1,6 +1,7 @@
 import big { Integer }
 import random
 import sim
+import ./every_move { expect_nothing_nearer }
 import ./old_checker { BoxValue }
 import ./reading { read_form }
 import ./samples
@@ -41,63 +42,10 @@ test "running out of steps doesn't count against the old blame" {
   expect findings.old_verdict == :unfinished and not findings.is_finished()
 }
 
-// Three boxes are each within 3 of values that pass, and the checks tie them together. Those checks
-// mention every box, so the old module blames only one, unless each typo fails a limit of its own.
-fn nearly_right_form(edit rng: random.Rng, has_own_limits: Bool = false) -> Form {
-  right = List.filled_by(3, _ => rng.below(10_000))
-  var rules = "", entries = ""
-  for box, amount in right {
-    entered = amount + rng.between(-3, 3)
-    entries.add("b{box} = {entered}\n")
-    if has_own_limits and entered < amount { rules.add("own{box}: b{box} >= {entered + 1}\n") }
-    if has_own_limits and entered > amount { rules.add("own{box}: b{box} <= {entered - 1}\n") }
-  }
-
-  scale = [1, 3, 30, 1000][rng.below(4)]
-  for index in 0..rng.between(1, 3) {
-    var sum = "0", total = 0
-    for box, amount in right {
-      factor = rng.between(-scale, scale)
-      sum.add(" {if factor < 0 { "-" } else { "+" }} {factor.abs()} * b{box}")
-      total += factor * amount
-    }
-
-    slack = if rng.chance(0.5) { 0 } else { rng.below(scale + 1) }
-    if slack == 0 {
-      rules.add("c{index}: {sum} = {total}\n")
-    } else {
-      rules.add("low{index}: {sum} >= {total - slack}\nhigh{index}: {sum} <= {total + slack}\n")
-    }
-  }
-
-  read_form(rules, entries)
-}
-
-// Tries every way of moving the same boxes by up to 4, without the solver.
-fn expect_nothing_nearer(form: Form, example: Changes) {
-  distances = example.map((box, amount) => {
-    (amount.sub_int(form.entries[box].amount).to_int() else panic("the form is small")).abs()
-  })
-
-  for code in 0..9.pow(example.size) {
-    moves = List.filled_by(example.size, place => code / 9.pow(place) % 9 - 4)
-    var rival = Map<BoxId, Integer>()
-    for place, box in example.keys() {
-      rival[box] = Integer.from_int(form.entries[box].amount + moves[place])
-    }
-
-    if not form.passes(rival) { continue }
-    rival_distances = moves.map(move => move.abs())
-    expect (rival_distances.max() else 0) >= (distances.max() else 0)
-    expect rival_distances == distances
-      or any place, distance in rival_distances { distance > distances[place] }
-  }
-}
-
 test "no values for an example's boxes have a smaller largest change, or are nearer all round" {
   var rng = random.new(1), of_several_boxes = 0
   for _ in 0..400 {
-    form = nearly_right_form(edit rng)
+    form = samples.nearly_right_files(edit rng).form()
     findings = diagnose(form, Limits { ..generous, max_steps: 10_000_000 }) else continue
     var examples = findings.outcome.repairs
     if findings.old_verdict is :works(changes) { examples.push(changes) }
@@ -111,7 +59,7 @@ test "no values for an example's boxes have a smaller largest change, or are nea
 test "the old blame's example is just as near when it has several boxes" {
   var rng = random.new(2), of_several_boxes = 0
   for _ in 0..200 {
-    form = nearly_right_form(edit rng, has_own_limits: true)
+    form = samples.nearly_right_files(edit rng, has_own_limits: true).form()
     findings = diagnose(form, Limits { ..generous, max_steps: 10_000_000 }) else continue
     :works(example) = findings.old_verdict else panic("it blames every typo")
     expect_nothing_nearer(form, example)

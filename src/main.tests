@@ -130,6 +130,24 @@ test "that's so with min, max and percent too" with scenarios {
   ]))
 }
 
+test "at any --max-steps, an example is the nearest or says that it may not be" with scenarios {
+  var rng = random.new(4), counts = Map<read_back.Statement, Int>()
+  for _ in 0..400 {
+    files = samples.nearly_right_files(edit rng, has_own_limits: rng.chance(0.5))
+    limits = Limits {
+      max_boxes: 3,
+      max_sets: 3,
+      max_steps: rng.between(50, 10.pow(rng.between(2, 4))),
+    }
+
+    for statement in run_and_read_back(files, limits) { counts.increment(statement) }
+    expect not run_and_read_back(files, Limits { ..limits, max_steps: Int.max_value() })
+      .has(:nearer_may_work)
+  }
+
+  expect counts[:nearest_of_several] > 30 and counts[:nearer_may_work] > 30
+}
+
 test "a box that the old checker needn't have blamed keeps its entry" with scenarios {
   outcome = run_on("p: a + b >= 1\nq: a + c >= 1\nr: b >= 1\ns: c >= 1", "a = 0\nb = 0\nc = 0")
 

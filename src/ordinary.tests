@@ -150,3 +150,32 @@ test "a mistyped cap that 52 stubs share is found" {
   findings = diagnose(form, Limits { ..limits, max_steps: 10_000_000 }) else panic("it fails")
   expect findings.is_finished() and findings.outcome.repairs[0][1].to_int() == 950
 }
+
+test "two mistyped boxes that have to fit fine rates get values as near as the true ones" {
+  var rng = random.new(3), pairs = 0
+  for _ in 0..150 {
+    first = ["33.3333", "66.6667", "16.6667"][rng.below(3)]
+    second = ["41.6667", "8.3333", "7.65"][rng.below(3)]
+    rules = """
+      x: p = percent({first}, a) + percent({first}, b)
+      y: q = percent({second}, a) + percent({second}, b)
+      z: total = a + b
+      """
+
+    given = "a = {rng.below(900_000)}\nb = {rng.below(900_000)}\n"
+    var form =
+      worked_out(read_form(rules, given + "p = 0 verified\nq = 0 verified\ntotal = 0 verified\n"))
+    for box in 0..2 { form.entries[box].amount += rng.between(1, 99) }
+
+    findings = diagnose(form, Limits { ..limits, max_steps: 10_000_000 }) else panic("it fails")
+    for changes in findings.outcome.repairs {
+      if changes.size < 2 { continue }
+      pairs += 1
+      for box, amount in changes {
+        expect amount.sub_int(form.entries[box].amount).to_int() is some(move) and move.abs() <= 99
+      }
+    }
+  }
+
+  expect pairs > 20
+}

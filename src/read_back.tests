@@ -1,6 +1,7 @@
 // Reads a printed report as its user would, and checks each thing that it says. It never sees the
 // findings that the report was made from.
 import big { Integer }
+import ./every_move { expect_nothing_nearer }
 import ./every_subset { smallest_sets, solver_can_repair }
 import ./forms { BoxId, Form }
 import ./old_checker { BoxValue, OldChecker }
@@ -13,6 +14,8 @@ pub type Statement =
   | passes
   | value_beyond_64_bits
   | value_as_entered
+  | nearest_of_several
+  | nearer_may_work
   | old_blames_nothing
   | old_works
   | old_cannot_work
@@ -85,7 +88,8 @@ fn Reader.check_failures(self, lines: [Str]) {
 // If the lines begin with a diagnosis, this copies its values into the form, has the old checker
 // try that, and returns its boxes.
 fn Reader.check_example(edit self, lines: [Str]) -> List<BoxId>? {
-  boxes = @boxes_named(try between(lines[0], "  Blame ", ". For example:"))
+  (names, heading) = (try lines[0].strip_prefix("  Blame ")).cut_text(". ")
+  boxes = @boxes_named(names)
   expect Set.of(boxes).size == boxes.size
 
   var values = @form.entries.map(entry => {
@@ -107,6 +111,14 @@ fn Reader.check_example(edit self, lines: [Str]) -> List<BoxId>? {
   }
 
   expect OldChecker.failed_checks(@form.rules_text, values) is :ok(failed) and failed == []
+  if heading == "For example:" {
+    expect_nothing_nearer(@form, Map.of(boxes, box => (box, values[box].amount)))
+    if boxes.size > 1 { @said.add(:nearest_of_several) }
+  } else {
+    expect heading == "For example, though nearer values may work:" and boxes.size > 1
+    @said.add(:nearer_may_work)
+  }
+
   boxes
 }
 

@@ -36,6 +36,8 @@ pub fn Sample.form(self) -> Form {
 
 pub data Files { rules: Text, entries: Text }
 
+pub fn Files.form(self) -> Form { reading.read_form(@rules, @entries) }
+
 // Has five boxes. Some amounts are so large that a multiple of one needs more than 64 bits.
 pub fn random_files(edit rng: random.Rng) -> Files {
   var rules = "", entries = ""
@@ -95,4 +97,36 @@ pub fn Files.with_limits(self) -> Files {
   limits =
     List.filled_by(@entries.lines().size, box => "low{box}: b{box} >= -5\nhigh{box}: b{box} <= 5\n")
   Files { ..self, rules: @rules + limits.join("") }
+}
+
+// Three boxes are each within 3 of values that pass, and the checks tie them together. Those checks
+// mention every box, so the old module blames only one, unless each typo fails a limit of its own.
+pub fn nearly_right_files(edit rng: random.Rng, has_own_limits: Bool = false) -> Files {
+  right = List.filled_by(3, _ => rng.below(10_000))
+  var rules = "", entries = ""
+  for box, amount in right {
+    entered = amount + rng.between(-3, 3)
+    entries.add("b{box} = {entered}\n")
+    if has_own_limits and entered < amount { rules.add("own{box}: b{box} >= {entered + 1}\n") }
+    if has_own_limits and entered > amount { rules.add("own{box}: b{box} <= {entered - 1}\n") }
+  }
+
+  scale = [1, 3, 30, 1000][rng.below(4)]
+  for index in 0..rng.between(1, 3) {
+    var sum = "0", total = 0
+    for box, amount in right {
+      factor = rng.between(-scale, scale)
+      sum.add(" {if factor < 0 { "-" } else { "+" }} {factor.abs()} * b{box}")
+      total += factor * amount
+    }
+
+    slack = if rng.chance(0.5) { 0 } else { rng.below(scale + 1) }
+    if slack == 0 {
+      rules.add("c{index}: {sum} = {total}\n")
+    } else {
+      rules.add("low{index}: {sum} >= {total - slack}\nhigh{index}: {sum} <= {total + slack}\n")
+    }
+  }
+
+  Files { rules, entries }
 }
