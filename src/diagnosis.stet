@@ -3,23 +3,26 @@
 import ./budget { Budget }
 import ./forms { BoxId, Changes, Form, all_hold, changes_just, is_sound, may_blame }
 import ./old_checker { Fault, OldChecker }
-import ./repair { Repairer }
+import ./repair { Example, Repairer }
 import ./search { Limits, Outcome }
 
-// A high --max-steps is for finding a diagnosis, and shouldn't then be spent on its example.
-const max_nearing_steps = 10_000_000
-
 // The old module only names boxes. This says whether any values for them make the form pass.
-pub type OldVerdict = blames_nothing | works(Changes) | cannot_work | unfinished
+pub type OldVerdict = blames_nothing | works(Example) | cannot_work | unfinished
 
-pub data Findings { old_blame: List<BoxId>, old_verdict: OldVerdict, outcome: Outcome }
+// `are_nearest` says which of the outcome's repairs are known to have the nearest values.
+pub data Findings {
+  old_blame: List<BoxId>,
+  old_verdict: OldVerdict,
+  outcome: Outcome,
+  are_nearest: List<Bool>,
+}
 
 // The old blame's values are for just the boxes that it blamed, and if it's said to have none, no
 // values for those boxes make the form pass.
 spec fn is_true(verdict: OldVerdict, form: Form, blamed: [BoxId]) -> Bool {
   match verdict {
     :blames_nothing => blamed.is_empty()
-    :works(changes) => changes_just(changes, blamed)
+    :works(example) => changes_just(example.changes, blamed)
     :cannot_work => every changes: Changes {
       if is_sound(form, changes) {
         any box, _ in changes { not blamed.has(box) }
@@ -40,7 +43,7 @@ pub fn diagnose(form: Form, limits: Limits) -> Findings? {
   claim if succeeds and result is some(findings) {
     every changes in findings.outcome.repairs { is_sound(form, changes) }
       and every box in findings.old_blame { may_blame(form, box) }
-      and if findings.old_verdict is :works(changes) { is_sound(form, changes) }
+      and if findings.old_verdict is :works(example) { is_sound(form, example.changes) }
   }
 
   claim if succeeds and result is some(findings) {
@@ -63,7 +66,7 @@ pub fn diagnose(form: Form, limits: Limits) -> Findings? {
     last old_checker.confirm(checked, examples) returned _
       and checked == form
       and (every changes in findings.outcome.repairs { examples.has(changes) })
-      and if findings.old_verdict is :works(changes) { examples.has(changes) }
+      and if findings.old_verdict is :works(example) { examples.has(example.changes) }
   }
 
   with OldChecker = old_checker.CrashGuard {} {
@@ -80,17 +83,31 @@ pub fn diagnose(form: Form, limits: Limits) -> Findings? {
     spec first_found = found
 
     // The examples share steps of their own, so that improving one can't cost a diagnosis.
-    steps = min(limits.max_steps, max_nearing_steps) / (1 + found.repairs.size)
-    if old_verdict is :works(changes) { old_verdict = :works(repairer.nearest(changes, steps)) }
-    outcome = Outcome { ..found, repairs: found.repairs.map(each => repairer.nearest(each, steps)) }
+    steps = limits.max_steps / (1 + found.repairs.size)
+    if old_verdict is :works(first) {
+      var budget = Budget(steps)
+      old_verdict = :works(repairer.nearest(first.changes, edit budget))
+    }
+
+    listed = found.repairs.map(each => {
+      var budget = Budget(steps)
+      repairer.nearest(each, edit budget)
+    })
+
+    outcome = Outcome { ..found, repairs: listed.map(example => example.changes) }
 
     var examples = copy outcome.repairs
-    if old_verdict is :works(changes) { examples.push(changes) }
+    if old_verdict is :works(example) { examples.push(example.changes) }
     for changes in examples { check_example(form, repairer, changes) }
     old_checker.confirm(form, examples)
     proof search.keeps_truth(form, first_found, outcome)
 
-    Findings { old_blame, old_verdict, outcome }
+    Findings {
+      old_blame,
+      old_verdict,
+      outcome,
+      are_nearest: listed.map(example => example.is_nearest),
+    }
   }
 }
 
@@ -104,7 +121,7 @@ fn judge_blame(repairer: Repairer, boxes: [BoxId], limits: Limits) -> OldVerdict
   var budget = Budget(limits.max_steps)
   attempt = repairer.attempt(boxes, edit budget) catch _ { return :unfinished }
   match attempt {
-    :repaired(changes) => :works(changes)
+    :repaired(changes) => :works(Example { changes, is_nearest: false })
     :blocked(_) => :cannot_work
   }
 }
@@ -118,6 +135,13 @@ fn check_example(form: Form, repairer: Repairer, changes: Changes) {
   }
 
   if not repairer.passes(form, changes) { panic("a repair doesn't pass the checks") }
+}
+
+// Returns the example for one of the search's sets.
+pub fn Findings.example(self, index: Int) -> Example {
+  claim identical(result.changes, @outcome.repairs[index])
+
+  Example { changes: @outcome.repairs[index], is_nearest: @are_nearest[index] }
 }
 
 pub fn Findings.is_finished(self) -> Bool {

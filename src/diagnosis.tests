@@ -19,14 +19,14 @@ test "any form gets its findings, and the old blame never beats the search" (
 ) {
   findings = diagnose(sample.form(), generous) else return
   expect findings.is_finished()
-  if findings.old_verdict is :works(changes) {
-    expect findings.outcome.ending == :complete and findings.outcome.size <= changes.size
+  if findings.old_verdict is :works(example) {
+    expect findings.outcome.ending == :complete and findings.outcome.size <= example.changes.size
   }
 }
 
 test "the old blame gets values if it has any" {
   findings = findings_for(read_form("p: a = b", "a = 1\nb = 2"))
-  expect findings.old_verdict == :works(change(0, 2))
+  expect findings.old_verdict == :works(Example { changes: change(0, 2), is_nearest: true })
   expect findings.outcome.repairs == [change(0, 2), change(1, 1)]
 }
 
@@ -48,7 +48,7 @@ test "no values for an example's boxes have a smaller largest change, or are nea
     form = samples.nearly_right_files(edit rng).form()
     findings = diagnose(form, Limits { ..generous, max_steps: 10_000_000 }) else continue
     var examples = findings.outcome.repairs
-    if findings.old_verdict is :works(changes) { examples.push(changes) }
+    if findings.old_verdict is :works(blamed) { examples.push(blamed.changes) }
     for example in examples { expect_nothing_nearer(form, example) }
     of_several_boxes += examples.count(example => example.size > 1)
   }
@@ -62,8 +62,8 @@ test "the old blame's example is just as near when it has several boxes" {
     form = samples.nearly_right_files(edit rng, has_own_limits: true).form()
     findings = diagnose(form, Limits { ..generous, max_steps: 10_000_000 }) else continue
     :works(example) = findings.old_verdict else panic("it blames every typo")
-    expect_nothing_nearer(form, example)
-    if example.size > 1 { of_several_boxes += 1 }
+    expect_nothing_nearer(form, example.changes)
+    if example.changes.size > 1 { of_several_boxes += 1 }
   }
 
   expect of_several_boxes > 100
@@ -76,7 +76,7 @@ test "examples are as near with min, max and percent" {
     form = read_form(files.rules, files.entries)
     findings = diagnose(form, Limits { ..generous, max_steps: 10_000_000 }) else continue
     var examples = findings.outcome.repairs
-    if findings.old_verdict is :works(changes) { examples.push(changes) }
+    if findings.old_verdict is :works(blamed) { examples.push(blamed.changes) }
     for example in examples { expect_nothing_nearer(form, example) }
     of_several_boxes += examples.count(example => example.size > 1)
   }
@@ -102,7 +102,8 @@ test "a single box's example is the nearest, and the larger of two, however few 
     max_steps = rng.between(1, 10.pow(rng.between(2, 4)))
     findings = diagnose(form, Limits { ..generous, max_steps }) else continue
     var examples = copy findings.outcome.repairs
-    if findings.old_verdict is :works(changes) { examples.push(changes) }
+    if findings.old_verdict is :works(blamed) { examples.push(blamed.changes) }
+    if findings.outcome.size == 1 { expect not findings.are_nearest.has(false) }
     for example in examples {
       [box] = example.keys() else continue
       expect example == nearest_value(form, box)

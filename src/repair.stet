@@ -129,6 +129,9 @@ pub spec fn Repairer.is_blocked(self, boxes: [BoxId], checks: [CheckId]) -> Bool
 // `blocked` lists checks that can't all pass, whatever the boxes are changed to.
 pub type Attempt = repaired(Changes) | blocked(List<CheckId>)
 
+// Values that pass. `is_nearest` is false if the steps ran out before that was known.
+pub data Example { changes: Changes, is_nearest: Bool }
+
 pub fn Repairer.new(form: Form) -> Repairer {
   claim result.form == form
 
@@ -274,19 +277,26 @@ pub fn Repairer.attempt(self, boxes: [BoxId], edit budget: Budget) -> Attempt {
 }
 
 // Returns values for the same boxes that are as near their entries as these steps can find.
-pub fn Repairer.nearest(self, changes: Changes, steps: Int) -> Changes {
-  claim has_same_boxes(result, changes)
+// `changes` comes from an attempt, so a single box's value is already the nearest.
+pub fn Repairer.nearest(self, changes: Changes, edit budget: Budget) -> Example {
+  claim has_same_boxes(result.changes, changes)
+  claim if result.is_nearest { Budget.spend never failed } else { changes.size != 1 }
+
+  if changes.size == 1 { return Example { changes, is_nearest: true } }
 
   boxes = changes.keys()
-  var budget = Budget(steps)
+  var is_nearest = true
   var distances = Map.of_pairs(changes.map((box, amount) => (box, amount.sub_int(@amounts[box]))))
   nearest.improve(
     @system_for(boxes, edit budget),
     boxes,
     edit distances,
     edit budget,
-  ) catch budget.OutOfSteps(_) {}
-  @moved_by(boxes, distances)
+  ) catch budget.OutOfSteps(_) {
+    is_nearest = false
+  }
+
+  Example { changes: @moved_by(boxes, distances), is_nearest }
 }
 
 fn Repairer.moved_by(self, boxes: [BoxId], distances: Values) -> Changes {

@@ -11,6 +11,11 @@ fn repaired_amounts(rules: Str, entries: Str, boxes: [BoxId]) -> List<Text>? {
   changes.values().map(amount => amount.text())
 }
 
+fn nearest_within(form: Form, changes: Changes, steps: Int) -> Example {
+  var budget = Budget(steps)
+  Repairer(form).nearest(changes, edit budget)
+}
+
 test "a box moves no further than it has to" {
   expect repaired_amounts("c: 3 * a <= b", "a = 900\nb = 100", [0]) == ["33"]
   expect repaired_amounts("c: 3 * a <= b", "a = 900\nb = 100\nc = 7", [2, 1]) == ["7", "2700"]
@@ -46,12 +51,12 @@ test "however few steps there are for making an example nearer, it still passes"
   :repaired(first) = attempt_on(form, [0, 1]) else panic("the form can be repaired")
   var seen = Set<Text>()
   for steps in 0..1000 {
-    changes = Repairer(form).nearest(first, steps)
+    Example { changes, is_nearest } = nearest_within(form, first, steps)
     expect form.passes(changes) and changes.keys() == [0, 1]
-    seen.add("{changes[0]}, {changes[1]}")
+    seen.add("{changes[0]}, {changes[1]}{if is_nearest { "" } else { "?" }}")
   }
 
-  expect seen.keys() == ["1173, 447", "1209, 338"]
+  expect seen.keys() == ["1173, 447?", "1209, 338?", "1209, 338"]
 }
 
 // Says that box 0 is 2,000, or else half of box 1 if that's smaller.
@@ -88,11 +93,11 @@ test "a single box gets the nearest value in any range, and the larger of two th
 test "boxes get the larger of two values in their order" {
   form = read_form("c: max(a, -a) >= 5\nd: a + b = 0\ne: max(c, -c) = a", "a = 0\nb = 0\nc = 0")
   :repaired(first) = attempt_on(form, [0, 1, 2]) else panic("the form can be repaired")
-  expect Repairer(form).nearest(first, 100_000).values().map(amount => amount.text())
+  expect nearest_within(form, first, 100_000).changes.values().map(amount => amount.text())
     == ["5", "-5", "5"]
 
   mirrored = read_form("c: max(a, -a) >= 5\nd: a + b = 0", "a = 0\nb = 0")
   given = Map.of_pairs([(BoxId(1), Integer.from_int(-9)), (BoxId(0), Integer.from_int(9))])
-  expect Repairer(mirrored).nearest(given, 100_000).values().map(amount => amount.text())
+  expect nearest_within(mirrored, given, 100_000).changes.values().map(amount => amount.text())
     == ["5", "-5"]
 }

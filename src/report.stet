@@ -1,7 +1,8 @@
 // Words the report.
 import big { Integer }
 import ./diagnosis { Findings, stopped_early }
-import ./forms { BoxId, Changes, Entry, Form }
+import ./forms { BoxId, Entry, Form }
+import ./repair { Example }
 import ./search { Limit, Outcome }
 import ./slips
 
@@ -11,7 +12,7 @@ pub fn describe(form: Form, findings: Findings?) -> Text {
   claim if findings is some(found) and stopped_early(found) { result.contains("UNFINISHED") }
 
   found = findings else return "The form passes every check. There is nothing to diagnose.\n"
-  [failures(form), old_section(form, found), search_section(form, found.outcome)].join("\n")
+  [failures(form), old_section(form, found), search_section(form, found)].join("\n")
 }
 
 // Gives just the likeliest of the search's sets, or the full report if it has none.
@@ -21,14 +22,14 @@ pub fn describe_likeliest(form: Form, findings: Findings?) -> Text {
 
   // It begins with the set that was chosen from the search's. With none, it's the full report.
   claim if findings is some(found) and slips.likeliest(form, found.outcome.repairs) is some(best) {
-    result.starts_with(repair_with_slips(form, found.outcome.repairs[best]))
+    result.starts_with(repair_with_slips(form, found.example(best)))
   } else {
     result == describe(form, findings)
   }
 
   found = findings else return describe(form, findings)
   best = slips.likeliest(form, found.outcome.repairs) else return describe(form, findings)
-  repair_with_slips(form, found.outcome.repairs[best]) + chosen_from(found)
+  repair_with_slips(form, found.example(best)) + chosen_from(found)
 }
 
 // Says how many sets there were to choose from, and whether a search is unfinished.
@@ -70,7 +71,7 @@ fn old_section(form: Form, findings: Findings) -> Text {
   blamed = box_names(form, findings.old_blame)
   heading + match findings.old_verdict {
     :blames_nothing => "  It finds no box to blame.\n"
-    :works(changes) => repair(form, changes)
+    :works(example) => repair(form, example)
     :cannot_work => "  Not a diagnosis: it blames {blamed},\n"
       + "  but no values for just those boxes pass every check.\n"
     :unfinished => "  UNFINISHED: it blames {blamed},\n"
@@ -78,11 +79,12 @@ fn old_section(form: Form, findings: Findings) -> Text {
   }
 }
 
-fn search_section(form: Form, outcome: Outcome) -> Text {
-  claim if outcome.ending is :unfinished(_) { result.contains("UNFINISHED") }
+fn search_section(form: Form, findings: Findings) -> Text {
+  claim if findings.outcome.ending is :unfinished(_) { result.contains("UNFINISHED") }
 
+  outcome = findings.outcome
   var text = "Search, for the smallest sets:\n"
-  for changes in outcome.repairs { text.add(repair(form, changes)) }
+  for index in 0..outcome.repairs.size { text.add(repair(form, findings.example(index))) }
 
   text + match outcome.ending {
     :complete => "  Complete: found {sets_found(outcome)}. No other set this small works.\n"
@@ -120,15 +122,15 @@ table option(limit: Limit) -> Str {
   :steps => "--max-steps"
 }
 
-fn repair(form: Form, changes: Changes) -> Text {
-  var text = "  {blame_line(form, changes)}\n"
-  for box, amount in changes { text.add("    {example_line(form.entries[box], amount)}\n") }
+fn repair(form: Form, example: Example) -> Text {
+  var text = "  {blame_line(form, example)}\n"
+  for box, amount in example.changes { text.add("    {example_line(form.entries[box], amount)}\n") }
   text
 }
 
-fn repair_with_slips(form: Form, changes: Changes) -> Text {
-  var text = "{blame_line(form, changes)}\n"
-  for box, amount in changes {
+fn repair_with_slips(form: Form, example: Example) -> Text {
+  var text = "{blame_line(form, example)}\n"
+  for box, amount in example.changes {
     entry = form.entries[box]
     mark = if slips.is_slip(entry.amount, amount) { ", a slip" } else { "" }
     text.add("  {example_line(entry, amount)}{mark}\n")
@@ -137,8 +139,9 @@ fn repair_with_slips(form: Form, changes: Changes) -> Text {
   text
 }
 
-fn blame_line(form: Form, changes: Changes) -> Text {
-  "Blame {box_names(form, changes.keys())}. For example:"
+fn blame_line(form: Form, example: Example) -> Text {
+  warning = if example.is_nearest { "" } else { ", though nearer values may work" }
+  "Blame {box_names(form, example.changes.keys())}. For example{warning}:"
 }
 
 fn example_line(entry: Entry, amount: Integer) -> Text {
