@@ -19,6 +19,8 @@
 8. No rules can keep a search going past `--max-steps`. Work on `min`, `max` and `percent` counts.
 9. The set that `--likeliest` shows is one that the search lists without it, with the same values,
    and none of those has more slips. The option changes nothing but the report.
+10. An example is the nearest, by the rules below, unless its heading says that nearer values may
+    work. A single box's never says so, and a high enough `--max-steps` clears it.
 
 ## Other rules
 - A line ends with LF or CR LF, as it does for the old module. A comment that runs on past any other
@@ -42,8 +44,9 @@
   there are more than `--max-sets`, those listed are the first that were found.
 - Where the boxes could take several values, the example's largest change is as small as it can be,
   and no box could be nearer its entry without another being farther. That goes for the old blame's
-  too. The examples share their own `--max-steps` for this, up to 10 million. One that runs out still
-  passes, but may be far from the entries, and isn't marked.
+  too. It also holds within each group of a set's boxes that no check ties to the rest.
+- The examples share their own `--max-steps` for this. The search's go first, in the order that
+  they're listed, and then the old blame's. Once those steps run low, each still gets an equal share.
 - For a single box the example is always the nearest, over all the ranges that work. So finding it
   is part of the search's own steps, and a search that can't afford it is UNFINISHED.
 - Of two equally near values for a box, the example has the larger. In a set of several, the boxes

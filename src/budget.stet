@@ -12,3 +12,5 @@ pub fn Budget.spend(edit self, steps: Int) {
   if steps > @steps_left { fail OutOfSteps {} }
   @steps_left -= steps
 }
+
+pub fn Budget.top_up(edit self, steps: Int) { @steps_left = max(@steps_left, steps) }

@@ -1,6 +1,7 @@
 // Gets both diagnoses of a form. Neither the search nor the old module is trusted: every set of
 // values is checked here, and by the old checker, before it's handed on.
 import ./budget { Budget }
+import ./examples { Examples }
 import ./forms { BoxId, Changes, Form, all_hold, changes_just, is_sound, may_blame }
 import ./old_checker { Fault, OldChecker }
 import ./repair { Example, Repairer }
@@ -63,10 +64,10 @@ pub fn diagnose(form: Form, limits: Limits) -> Findings? {
 
   // The old checker accepted each set of values.
   claim if succeeds and result is some(findings) {
-    last old_checker.confirm(checked, examples) returned _
+    last old_checker.confirm(checked, shown) returned _
       and checked == form
-      and (every changes in findings.outcome.repairs { examples.has(changes) })
-      and if findings.old_verdict is :works(example) { examples.has(example.changes) }
+      and (every changes in findings.outcome.repairs { shown.has(changes) })
+      and if findings.old_verdict is :works(example) { shown.has(example.changes) }
   }
 
   with OldChecker = old_checker.CrashGuard {} {
@@ -83,23 +84,15 @@ pub fn diagnose(form: Form, limits: Limits) -> Findings? {
     spec first_found = found
 
     // The examples share steps of their own, so that improving one can't cost a diagnosis.
-    steps = limits.max_steps / (1 + found.repairs.size)
-    if old_verdict is :works(first) {
-      var budget = Budget(steps)
-      old_verdict = :works(repairer.nearest(first.changes, edit budget))
-    }
-
-    listed = found.repairs.map(each => {
-      var budget = Budget(steps)
-      repairer.nearest(each, edit budget)
-    })
-
+    var nearer = Examples(repairer, limits.max_steps, 1 + found.repairs.size)
+    listed = found.repairs.map(each => nearer.nearest(each))
+    if old_verdict is :works(first) { old_verdict = :works(nearer.nearest(first.changes)) }
     outcome = Outcome { ..found, repairs: listed.map(example => example.changes) }
 
-    var examples = copy outcome.repairs
-    if old_verdict is :works(example) { examples.push(example.changes) }
-    for changes in examples { check_example(form, repairer, changes) }
-    old_checker.confirm(form, examples)
+    var shown = copy outcome.repairs
+    if old_verdict is :works(example) { shown.push(example.changes) }
+    for changes in shown { check_example(form, repairer, changes) }
+    old_checker.confirm(form, shown)
     proof search.keeps_truth(form, first_found, outcome)
 
     Findings {

@@ -9,7 +9,10 @@ import ./solver { Condition }
 // Makes the largest value as small as it can be, and then each one in turn, without letting another
 // grow. `values` meets the conditions throughout, so it's still a solution if the steps run out.
 pub fn improve(system: System, unknowns: [Unknown], edit values: Values, edit budget: Budget) {
-  shrink(Set.of(unknowns), system, unknowns, edit values, edit budget)
+  if unknowns.size > 1 {
+    shrink(Set.of(unknowns), system, unknowns, edit values, edit budget)
+  }
+
   for unknown in unknowns {
     shrink(Set.of([unknown]), system, unknowns, edit values, edit budget)
   }

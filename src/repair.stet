@@ -1,10 +1,11 @@
 // Looks for values for a given set of boxes that make a form pass.
 import big { Integer }
+import graph
 import ./budget { Budget }
 import ./cases { System }
 import ./forms {
-  BoxId, Changes, Check, Form, all_hold, amount_after, changes_just, exact_total, has_same_boxes,
-  holds, spares_verified,
+  BoxId, Changes, Check, Form, all_hold, amount_after, changes_just, exact_total, holds,
+  spares_verified,
 }
 import ./linear { Linear, Point, Values }
 import ./nearest
@@ -241,7 +242,7 @@ pub fn Repairer.attempt(self, boxes: [BoxId], edit budget: Budget) -> Attempt {
     changes_just(changes, boxes) and changes.size <= boxes.size
   }
 
-  system = @system_for(boxes, edit budget)
+  system = @system_for(boxes, @affected_by(boxes), edit budget)
   match cases.solve(system, edit budget) {
     :contradiction(checks) => {
       prove every changes: Changes {
@@ -276,19 +277,28 @@ pub fn Repairer.attempt(self, boxes: [BoxId], edit budget: Budget) -> Attempt {
   }
 }
 
-// Returns values for the same boxes that are as near their entries as these steps can find.
-// `changes` comes from an attempt, so a single box's value is already the nearest.
-pub fn Repairer.nearest(self, changes: Changes, edit budget: Budget) -> Example {
-  claim has_same_boxes(result.changes, changes)
-  claim if result.is_nearest { Budget.spend never failed } else { changes.size != 1 }
+// Splits boxes into groups that have no check in common, so that each group can move by itself.
+pub fn Repairer.groups(self, boxes: [BoxId]) -> List<List<BoxId>> {
+  var linked = graph.UnionFind(), first_places = Map<CheckId, Size>(), places = Map<BoxId, Size>()
+  for place, box in boxes {
+    places[box] = place
+    for check in @checks_by_box[box] {
+      _ = linked.union(place, first_places.get_or_insert(check, place))
+    }
+  }
 
-  if changes.size == 1 { return Example { changes, is_nearest: true } }
+  boxes.group_by(box => linked.find(places[box])).values()
+}
 
-  boxes = changes.keys()
+// Moves one group of a repair's boxes as near their entries as these steps can find.
+pub fn Repairer.nearest(self, group: Changes, edit budget: Budget) -> Example {
+  claim if result.is_nearest { Budget.spend never failed }
+
+  boxes = group.keys()
   var is_nearest = true
-  var distances = Map.of_pairs(changes.map((box, amount) => (box, amount.sub_int(@amounts[box]))))
+  var distances = Map.of_pairs(group.map((box, amount) => (box, amount.sub_int(@amounts[box]))))
   nearest.improve(
-    @system_for(boxes, edit budget),
+    @system_for(boxes, Set.of(boxes.flat_map(box => @checks_by_box[box])), edit budget),
     boxes,
     edit distances,
     edit budget,
@@ -303,8 +313,8 @@ fn Repairer.moved_by(self, boxes: [BoxId], distances: Values) -> Changes {
   Map.of(boxes, box => (box, (distances.get(box) else Integer.from_int(0)).add_int(@amounts[box])))
 }
 
-// Returns what these boxes' moves have to satisfy, when no other box moves.
-fn Repairer.system_for(self, boxes: [BoxId], edit budget: Budget) -> System {
+// Returns what these boxes' moves have to satisfy to pass these checks, when no other box moves.
+fn Repairer.system_for(self, boxes: [BoxId], checks: Set<CheckId>, edit budget: Budget) -> System {
   claim if succeeds {
     every condition in result.conditions { @is_narrowed(condition, boxes) }
   }
@@ -317,7 +327,7 @@ fn Repairer.system_for(self, boxes: [BoxId], edit budget: Budget) -> System {
 
   (free, derived) = @unknowns.freed_by(boxes, edit budget)
   var conditions = List<Condition>()
-  for id in @affected_by(boxes) {
+  for id in checks {
     invariant every condition in conditions { @is_narrowed(condition, boxes) }
 
     whole = @conditions[id]
