@@ -15,9 +15,9 @@ test "a large change elsewhere doesn't excuse a group's, and the boxes keep thei
 }
 
 test "an example that uses up the steps leaves the next one its share" {
-  form = read_form("p: 545 * a + 180 * b + c + d = 719745", "a = 0\nb = 0\nc = 0\nd = 0")
+  form = read_form("p: 545 * a + 181 * b + c + d = 5", "a = 0\nb = 0\nc = 0\nd = 0")
   repairer = Repairer(form)
   var examples = Examples(repairer, 600, 2)
-  expect not examples.nearest(changes_of([(0, 1173), (1, 447), (2, 0), (3, 0)])).is_nearest
-  expect examples.nearest(changes_of([(2, 359_872), (3, 359_873)])).is_nearest
+  expect not examples.nearest(changes_of([(0, 181_093), (1, -545_280)])).is_nearest
+  expect examples.nearest(changes_of([(2, 2), (3, 3)])).is_nearest
 }

@@ -10,6 +10,7 @@ import ./solver { Condition }
 // grow. `values` meets the conditions throughout, so it's still a solution if the steps run out.
 pub fn improve(system: System, unknowns: [Unknown], edit values: Values, edit budget: Budget) {
   if unknowns.size > 1 {
+    approach(system, unknowns, edit values, edit budget)
     shrink(Set.of(unknowns), system, unknowns, edit values, edit budget)
   }
 
@@ -40,6 +41,17 @@ fn prefer_positive(
   }
 }
 
+// Tries ever wider caps on all the values, until one fits. With fine rates, the solver may have to
+// try every value under a cap, so one near a wild first solution can take millions of steps.
+fn approach(system: System, unknowns: [Unknown], edit values: Values, edit budget: Budget) {
+  all = Set.of(unknowns)
+  var cap = Integer.from_int(4)
+  while cap.compare(largest_size(all, values)) < 0 {
+    if try_cap(cap, all, system, unknowns, edit values, edit budget) { return }
+    cap = cap.mul_int(4)
+  }
+}
+
 // Finds the lowest cap on the group's values, by bisection.
 fn shrink(
   group: Set<Unknown>,
@@ -53,20 +65,33 @@ fn shrink(
   // Most values can't be improved, which this first cap shows at once.
   var cap = high.sub_int(1)
   while low.compare(high) < 0 {
-    caps = unknowns.flat_map(unknown => {
-      within(unknown, if group.has(unknown) { cap } else { size_of(unknown, values) })
-    })
-
-    match cases.solve(System { ..system, conditions: system.conditions + caps }, edit budget) {
-      :solved(nearer) => {
-        values = nearer
-        high = largest_size(group, values)
-      }
-      :contradiction(_) => low = cap.add_int(1)
+    if try_cap(cap, group, system, unknowns, edit values, edit budget) {
+      high = largest_size(group, values)
+    } else {
+      low = cap.add_int(1)
     }
 
     cap = low.add(high).shr(1)
   }
+}
+
+// Brings the group's values within the cap, if that can be done without letting another grow.
+fn try_cap(
+  cap: Integer,
+  group: Set<Unknown>,
+  system: System,
+  unknowns: [Unknown],
+  edit values: Values,
+  edit budget: Budget,
+) -> Bool {
+  caps = unknowns.flat_map(unknown => {
+    within(unknown, if group.has(unknown) { cap } else { size_of(unknown, values) })
+  })
+
+  capped = System { ..system, conditions: system.conditions + caps }
+  :solved(nearer) = cases.solve(capped, edit budget) else return false
+  values = nearer
+  true
 }
 
 // Says that `-cap <= unknown <= cap`.
