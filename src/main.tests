@@ -949,3 +949,36 @@ test "an example that ran out of steps says that nearer values may work" with sc
   expect short.stdout.starts_with(heading) and short.stdout.ends_with("The only set this small.\n")
   expect short.exit_code == 1
 }
+
+// The taxes are right for an allowance of 12570.
+fn shared_allowance(rows: Int) -> samples.Files {
+  var rules = "", entries = "allowance = 21570\n"
+  for row in 1..=rows {
+    rules.add("c{row}: tax{row} = percent(20, max(0, pay{row} - allowance))\n")
+    entries.add("pay{row} = {15_000 + 100 * row}\ntax{row} = {486 + 20 * row}\n")
+  }
+
+  samples.Files { rules, entries }
+}
+
+test "one typo in a box that many rows share is found by both searches" with scenarios {
+  files = shared_allowance(each(100, 200, 1000))
+  ending = """
+    Old checker, by the most-mentioned box:
+      Blame allowance. For example:
+        allowance = 12572  # was 21570
+
+    Search, for the smallest sets:
+      Blame allowance. For example:
+        allowance = 12572  # was 21570
+      Complete: found 1 set of 1 box. No other set this small works.
+
+    """
+
+  full = run_on(files.rules, files.entries)
+  expect full.stdout.ends_with(ending) and full.exit_code == 1
+
+  stdout =
+    "Blame allowance. For example:\n  allowance = 12572  # was 21570\nThe only set this small.\n"
+  expect run_likeliest(files.rules, files.entries) == CommandResult { exit_code: 1, stdout }
+}
