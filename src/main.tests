@@ -982,3 +982,25 @@ test "one typo in a box that many rows share is found by both searches" with sce
     "Blame allowance. For example:\n  allowance = 12572  # was 21570\nThe only set this small.\n"
   expect run_likeliest(files.rules, files.entries) == CommandResult { exit_code: 1, stdout }
 }
+
+test "one typo under dozens of percentages is found by both searches" with scenarios {
+  (count, total, entered_total) = each((24, 62_068, 21_892), (52, 136_150, 49_102))
+  terms = List.filled_by(count, index => "percent(6.2, pay + {37 * (index + 1)})").join(" + ")
+  stdout = """
+    The form fails 1 of 1 check:
+      year: needs {total} = {entered_total}
+
+    Old checker, by the most-mentioned box:
+      Blame pay. For example:
+        pay = 41250  # was 14250
+
+    Search, for the smallest sets:
+      Blame pay. For example:
+        pay = 41250  # was 14250
+      Complete: found 1 set of 1 box. No other set this small works.
+
+    """
+
+  expect run_on("year: total = {terms}\n", "pay = 14250\ntotal = {total} verified\n")
+    == CommandResult { exit_code: 1, stdout }
+}
