@@ -179,3 +179,57 @@ test "two mistyped boxes that have to fit fine rates get values as near as the t
 
   expect pairs > 20
 }
+
+// A # stands for a row's own amount, and a % for its rate.
+const shared_terms: List<Text> = [
+  "percent(%, max(0, # - shared))",
+  "percent(%, shared + #)",
+  "min(#, shared)",
+  "percent(%, min(shared + #, 60000))",
+  "shared - percent(%, max(0, shared - #))",
+  "percent(50, percent(%, shared - #))",
+  "max(# - shared, shared - #)",
+]
+
+// Box 0 is in every term. Each has a check of its own, or they add up to a verified total.
+fn sharing_form(edit rng: random.Rng, term: Str, has_rows: Bool) -> Form {
+  var entries = "shared = {rng.between(5000, 50_000)}\n", terms = List<Text>()
+  for row in 0..if has_rows { [30, 200, 1000][rng.below(3)] } else { [12, 24, 52][rng.below(3)] } {
+    rate = ["20", "6.2", "1.45", "33.3333", "0.1"][rng.below(5)]
+    terms.push(term.replace("#", "own{row}").replace("%", rate))
+    entries.add("own{row} = {rng.below(60_000)}{if has_rows { "" } else { " verified" }}\n")
+    if has_rows { entries.add("line{row} = 0\n") }
+  }
+
+  rules = if has_rows {
+    List.filled_by(terms.size, row => "c{row}: line{row} = {terms[row]}\n").join("")
+  } else {
+    "c: total = {terms.join(" + ")}"
+  }
+
+  worked_out(read_form(rules, entries + "total = 0 verified"))
+}
+
+test "one typo is found, however many terms share a box" {
+  set_time_limit(120s)
+  (term, has_rows) = (each(shared_terms), each(true, false))
+  var rng = random.new(4)
+  for round in 0..8 {
+    var form = sharing_form(edit rng, term, has_rows)
+
+    // After a typo in one row, the search has to show that the shared box can't be to blame.
+    box = BoxId(if has_rows and round % 2 == 1 { rng.between(1, 60) } else { 0 })
+    error = mistake(edit rng) * [1, 1, 1_000_000_000][rng.below(3)]
+    form.entries[box].amount += error
+
+    findings = diagnose(form, Limits { ..limits, max_steps: 5_000_000 }) else continue
+    expect findings.is_finished() and findings.outcome.ending == :complete
+    changes =
+      findings.outcome.repairs.first_where(each => each.keys() == [box]) else panic("it's missed")
+
+    // The example is as near as the true value, and the next one toward the entry fails.
+    move = changes[box].sub_int(form.entries[box].amount)
+    expect move.abs().to_int() is some(distance) and distance <= error.abs()
+    expect not form.passes(Map.of_pairs([(box, changes[box].sub_int(move.sign()))]))
+  }
+}
