@@ -9,8 +9,12 @@ import ./forms {
 }
 import ./linear { Linear, Point, Values }
 import ./nearest
-import ./solver { Condition, Trial }
+import ./solver { Answer, Condition, Trial }
+import ./sweep
 import ./unknowns { Unknowns, has_moves }
+
+// With no more derived unknowns than this, the solver makes short work of a single box.
+const few_derived = 8
 
 // A check's position among the form's checks.
 pub type CheckId = Size
@@ -243,7 +247,7 @@ pub fn Repairer.attempt(self, boxes: [BoxId], edit budget: Budget) -> Attempt {
   }
 
   system = @system_for(boxes, @affected_by(boxes), edit budget)
-  match cases.solve(system, edit budget) {
+  match solve(system, boxes, edit budget) {
     :contradiction(checks) => {
       prove every changes: Changes {
         if spares_verified(@form, changes) {
@@ -264,17 +268,28 @@ pub fn Repairer.attempt(self, boxes: [BoxId], edit budget: Budget) -> Attempt {
 
       :blocked(checks)
     }
-    :solved(found) => {
-      var distances = found
-
-      // The solver's value is only the nearest if there's just one range that works.
-      if boxes.size == 1 and not system.derived.is_empty() {
-        nearest.improve(system, boxes, edit distances, edit budget)
-      }
-
-      :repaired(@moved_by(boxes, distances))
-    }
+    :solved(distances) => :repaired(@moved_by(boxes, distances))
   }
+}
+
+fn solve(system: System, boxes: [BoxId], edit budget: Budget) -> Answer {
+  claim if succeeds { Budget.spend never failed }
+  claim if succeeds and result is :contradiction(checks) { system.is_refuted_by(checks) }
+
+  if boxes is [box]
+      and system.derived.size > few_derived
+      and sweep.solve(system, box, edit budget) is some(answer) {
+    return answer
+  }
+
+  var answer = cases.solve(system, edit budget)
+
+  // The solver's value is only the nearest if there's just one range that works.
+  if edit answer is :solved(distances) and boxes.size == 1 and not system.derived.is_empty() {
+    nearest.improve(system, boxes, edit distances, edit budget)
+  }
+
+  answer
 }
 
 // Splits boxes into groups that have no check in common, so that each group can move by itself.
