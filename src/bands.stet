@@ -12,34 +12,37 @@ pub spec fn reaches(length: Length, distance: Int) -> Bool {
   distance >= 0 and if length is some(last) { distance <= last.value() }
 }
 
+// For claims: a value, and how far into the stretch it is.
+pub spec data Sample { value: Int, distance: Int }
+
 // Both are in millionths.
 data Line { base: Integer, slope: Integer }
 
-spec fn Line.at(self, distance: Int) -> Int { @base.value() + @slope.value() * distance }
+spec fn Line.at(self, sample: Sample) -> Int { @base.value() + @slope.value() * sample.distance }
 
 fn Line.plus(self, other: Line) -> Line {
-  claim every distance: Int { result.at(distance) == @at(distance) + other.at(distance) }
+  claim every sample: Sample { result.at(sample) == @at(sample) + other.at(sample) }
 
   Line { base: @base.add(other.base), slope: @slope.add(other.slope) }
 }
 
 fn Line.times(self, factor: Integer) -> Line {
-  claim every distance: Int { result.at(distance) == @at(distance) * factor.value() }
+  claim every sample: Sample { result.at(sample) == @at(sample) * factor.value() }
 
   Line { base: @base.mul(factor), slope: @slope.mul(factor) }
 }
 
 fn Line.negated(self) -> Line {
-  claim every distance: Int { result.at(distance) == -@at(distance) }
+  claim every sample: Sample { result.at(sample) == -@at(sample) }
 
   Line { base: @base.neg(), slope: @slope.neg() }
 }
 
 // Returns a line that's at least a half below this rate of it.
 fn Line.below_share(self, rate: Rate) -> Line {
-  claim every distance: Int {
-    if distance >= 0 {
-      (result.at(distance) + whole / 2) * whole <= @at(distance) * rate
+  claim every sample: Sample {
+    if sample.distance >= 0 {
+      (result.at(sample) + whole / 2) * whole <= @at(sample) * rate
     }
   }
 
@@ -47,12 +50,12 @@ fn Line.below_share(self, rate: Rate) -> Line {
   slope = floor_div(@slope.mul_int(rate), divisor)
   spec lost = @slope.value() * rate - slope.value() * whole
   prove lost >= 0
-  prove every distance: Int {
-    if distance >= 0 {
-      slope.value() * distance * whole <= @slope.value() * distance * rate
+  prove every sample: Sample {
+    if sample.distance >= 0 {
+      slope.value() * sample.distance * whole <= @slope.value() * sample.distance * rate
     }
   } by {
-    prove lost * distance >= 0
+    prove lost * sample.distance >= 0
   }
 
   Line { base: floor_div(@base.mul_int(rate), divisor).sub_int(whole / 2), slope }
@@ -61,8 +64,8 @@ fn Line.below_share(self, rate: Rate) -> Line {
 // Returns the largest whole number that's under the line anywhere in the stretch, if there is one.
 fn Line.peak(self, length: Length) -> Integer? {
   claim if result is some(peak) {
-    every distance: Int {
-      if reaches(length, distance) { @at(distance) < (peak.value() + 1) * whole }
+    every sample: Sample {
+      if reaches(length, sample.distance) { @at(sample) < (peak.value() + 1) * whole }
     }
   }
 
@@ -72,14 +75,17 @@ fn Line.peak(self, length: Length) -> Integer? {
 
 pub type Band { low: Line, high: Line }
 
-// The value is in the band, this far into the stretch.
-pub spec fn Band.has(self, value: Int, distance: Int) -> Bool {
-  @low.at(distance) <= value * whole <= @high.at(distance)
+pub spec fn Band.has(self, sample: Sample) -> Bool {
+  opaque
+
+  @low.at(sample) <= sample.value * whole <= @high.at(sample)
 }
 
 // The band of a value that changes by `step` with each move.
 pub fn Band.new(start: Integer, step: Int = 0) -> Band {
-  claim every distance: Int { result.has(start.value() + step * distance, distance) }
+  claim every sample: Sample {
+    if sample.value == start.value() + step * sample.distance { result.has(sample) }
+  }
 
   line = Line { base: start.mul_int(whole), slope: Integer.from_int(step * whole) }
   Band { low: line, high: line }
@@ -87,12 +93,10 @@ pub fn Band.new(start: Integer, step: Int = 0) -> Band {
 
 // Adds a multiple of another value.
 pub fn Band.plus(self, other: Band, factor: Integer) -> Band {
-  claim every a: Int {
-    every b: Int {
-      every distance: Int {
-        if @has(a, distance) and other.has(b, distance) {
-          result.has(a + factor.value() * b, distance)
-        }
+  claim every a: Sample {
+    every b: Sample {
+      if @has(a) and other.has(b) and a.distance == b.distance {
+        result.has(Sample { ..a, value: a.value + factor.value() * b.value })
       }
     }
   }
@@ -106,12 +110,10 @@ pub fn Band.plus(self, other: Band, factor: Integer) -> Band {
 
 // Returns the least and the most that the value can be, where it has such a limit.
 pub fn Band.limits(self, length: Length) -> (Integer?, Integer?) {
-  claim every value: Int {
-    every distance: Int {
-      if reaches(length, distance) and @has(value, distance) {
-        (if result.0 is some(least) { least.value() <= value })
-          and if result.1 is some(most) { value <= most.value() }
-      }
+  claim every sample: Sample {
+    if reaches(length, sample.distance) and @has(sample) {
+      (if result.0 is some(least) { least.value() <= sample.value })
+        and if result.1 is some(most) { sample.value <= most.value() }
     }
   }
 
@@ -120,11 +122,9 @@ pub fn Band.limits(self, length: Length) -> (Integer?, Integer?) {
 
 // In a stretch of just one move, an exact argument gives an exact result.
 pub fn Band.apply(self, operation: Operation, length: Length) -> Band {
-  claim every value: Int {
-    every distance: Int {
-      if reaches(length, distance) and @has(value, distance) {
-        result.has(operation.exact(value), distance)
-      }
+  claim every sample: Sample {
+    if reaches(length, sample.distance) and @has(sample) {
+      result.has(Sample { ..sample, value: operation.exact(sample.value) })
     }
   }
 

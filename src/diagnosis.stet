@@ -85,7 +85,15 @@ pub fn diagnose(form: Form, limits: Limits) -> Findings? {
 
     // The examples share steps of their own, so that improving one can't cost a diagnosis.
     var nearer = Examples(repairer, limits.max_steps, 1 + found.repairs.size)
-    listed = found.repairs.map(each => nearer.nearest(each))
+    var listed = List<Example>()
+    for done, changes in found.repairs {
+      invariant listed.size == done and every index, example in listed {
+        forms.has_same_boxes(example.changes, found.repairs[index])
+      }
+
+      listed.push(nearer.nearest(changes))
+    }
+
     if old_verdict is :works(first) { old_verdict = :works(nearer.nearest(first.changes)) }
     outcome = Outcome { ..found, repairs: listed.map(example => example.changes) }
 

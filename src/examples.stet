@@ -21,7 +21,8 @@ pub fn Examples.new(repairer: Repairer, steps: Int, count: Int) -> Examples {
 // `repair` comes from an attempt, so a single box's value is already the nearest.
 pub fn Examples.nearest(edit self, repair: Changes) -> Example {
   claim has_same_boxes(result.changes, repair)
-  claim if result.is_nearest { Budget.spend never failed } else { repair.size != 1 }
+  claim if result.is_nearest { Budget.spend never failed }
+  claim if repair.size == 1 { result.is_nearest }
 
   if repair.size == 1 { return Example { changes: repair, is_nearest: true } }
 

@@ -5,9 +5,10 @@
 // It can't rule out a stretch in which just the roundings decide, and there may be no end of those.
 // So it gives up after a while, and leaves the question to the solver.
 import big { Integer }
-import ./bands { Band, Length, reaches }
+import ./bands { Band, Length, Sample, reaches }
 import ./budget { Budget }
 import ./cases { System }
+import ./derived { Derived }
 import ./linear { Linear, Point, Unknown, total_at }
 import ./solver { Answer, Trial, union, waives }
 
@@ -125,14 +126,13 @@ fn Sweep.fails_throughout(self, way: Way, length: Length, edit budget: Budget) -
   known[@box] = Band(way.move(), step: if way.is_up { 1 } else { -1 })
   for position in @needs[way.condition] {
     invariant every point: Point {
-      distance = way.distance(point.at(@box))
-      if @fits(point) and reaches(length, distance) { are_in_bands(known, point, distance) }
+      spot = Spot { point, distance: way.distance(point.at(@box)) }
+      if @fits(point) and reaches(length, spot.distance) { spot.is_in(known) }
     }
 
     each = @system.derived[position]
     budget.spend(cost * each.formula.argument.weight())
-    value = band_of(each.formula.argument, known).apply(each.formula.operation, length)
-    known[each.unknown] = Band(each.start.neg()).plus(value, Integer.from_int(1))
+    known[each.unknown] = band_of_derived(each, known, length)
   }
 
   condition = @system.conditions[way.condition]
@@ -142,24 +142,38 @@ fn Sweep.fails_throughout(self, way: Way, length: Length, edit budget: Budget) -
     or (condition.is_equation and least is some(low) and low.sign() > 0)
 }
 
-spec fn are_in_bands(known: Map<Unknown, Band>, point: Point, distance: Int) -> Bool {
-  every unknown, band in known { band.has(point.at(unknown), distance) }
+// Values for the unknowns, and how far into the stretch that is.
+spec data Spot { point: Point, distance: Int }
+
+spec fn Spot.sample(self, value: Int) -> Sample { Sample { value, distance: @distance } }
+
+spec fn Spot.is_in(self, known: Map<Unknown, Band>) -> Bool {
+  every unknown, band in known { band.has(@sample(@point.at(unknown))) }
+}
+
+fn band_of_derived(derived: Derived, known: Map<Unknown, Band>, length: Length) -> Band {
+  claim every spot: Spot {
+    if spot.is_in(known) and reaches(length, spot.distance) and derived.holds_at(spot.point) {
+      result.has(spot.sample(spot.point.at(derived.unknown)))
+    }
+  }
+
+  value = band_of(derived.formula.argument, known).apply(derived.formula.operation, length)
+  start = Band(derived.start)
+  prove every spot: Spot { start.has(spot.sample(derived.start.value())) }
+  value.plus(start, Integer.from_int(-1))
 }
 
 fn band_of(sum: Linear, known: Map<Unknown, Band>) -> Band {
-  claim every point: Point {
-    every distance: Int {
-      if are_in_bands(known, point, distance) { result.has(sum.at(point), distance) }
-    }
+  claim every spot: Spot {
+    if spot.is_in(known) { result.has(spot.sample(sum.at(spot.point))) }
   }
 
   var band = Band(sum.constant)
   for done, multiple in sum.multiples {
-    invariant every point: Point {
-      every distance: Int {
-        if are_in_bands(known, point, distance) {
-          band.has(total_at(sum.multiples[..done], point) + sum.constant.value(), distance)
-        }
+    invariant every spot: Spot {
+      if spot.is_in(known) {
+        band.has(spot.sample(total_at(sum.multiples[..done], spot.point) + sum.constant.value()))
       }
     }
 
