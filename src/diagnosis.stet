@@ -62,6 +62,17 @@ pub fn diagnose(form: Form, limits: Limits) -> Findings? {
         or findings.outcome.repairs.size == limits.max_sets)
   }
 
+  // A single box's example never comes with a warning.
+  claim if succeeds and result is some(findings) {
+    findings.are_nearest.size == findings.outcome.repairs.size
+      and (every index, changes in findings.outcome.repairs {
+        changes.size != 1 or findings.are_nearest[index]
+      })
+      and if findings.old_verdict is :works(example) {
+        example.changes.size != 1 or example.is_nearest
+      }
+  }
+
   // The old checker accepted each set of values.
   claim if succeeds and result is some(findings) {
     last old_checker.confirm(checked, shown) returned _
@@ -89,6 +100,7 @@ pub fn diagnose(form: Form, limits: Limits) -> Findings? {
     for done, changes in found.repairs {
       invariant listed.size == done and every index, example in listed {
         forms.has_same_boxes(example.changes, found.repairs[index])
+          and (example.changes.size != 1 or example.is_nearest)
       }
 
       listed.push(nearer.nearest(changes))
