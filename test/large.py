@@ -166,6 +166,37 @@ def checks_that_a_set_leaves_alone_cost_it_nothing():
         assert together < 1 + 5 * apart, (lines, apart, together)
 
 
+def allowance_that_many_rows_share():
+    rows = range(20_000)
+    rules = [f"tax{row} = percent(20, max(0, pay{row} - allowance))" for row in rows]
+    amounts = {"allowance": 21570}
+    for row in rows:
+        amounts |= {f"pay{row}": 15_000 + 100 * row, f"tax{row}": 486 + 20 * row}
+    code, report = run(rules, amounts)
+    assert code == 1 and "allowance = 12572  # was 21570" in report, report
+
+
+def roundings_that_never_add_up():
+    """The sum is even wherever x is, but no stretch of its values can be ruled out."""
+    terms = " + ".join(f"2 * percent(50, x + {index}) - x" for index in range(500))
+    code, report = run([f"{terms} = 124751"], {"x": 0})
+    assert code == 3 and "UNFINISHED: the search stopped at --max-steps" in report, report
+
+
+def too_many_hard_examples():
+    """Each of 1,250 sets has two boxes whose nearest values take more than the default steps."""
+    shares = [" + ".join(f"percent({rate}, {box})" for box in "abc") for rate in (16.6667, 41.6667)]
+    rules = [f"{shares[0]} = 1136154", f"{shares[1]} = 2840380", "a + b + c = 6816908"]
+    amounts = {"a": 6224759, "b": 573330, "c": 20850}
+    for row in range(4):
+        boxes = {f"r{row}c{column}": 10 for column in range(5)}
+        rules.append(f"{' + '.join(boxes)} = 60")
+        amounts |= boxes
+    code, report = run(rules, amounts, options=["--max-sets", "5000"])
+    assert code == 1 and "Complete: found 1,250 sets" in report, report[-500:]
+    assert "though nearer values may work" in report, report[-500:]
+
+
 typos_in_a_large_grid()
 verified_totals_that_disagree()
 too_many_sets_to_try()
@@ -176,3 +207,6 @@ huge_factors_nested_twenty_deep()
 likeliest_of_a_thousand_sets()
 many_ties_on_a_large_form()
 checks_that_a_set_leaves_alone_cost_it_nothing()
+allowance_that_many_rows_share()
+roundings_that_never_add_up()
+too_many_hard_examples()
