@@ -1,10 +1,5 @@
 # Notes
 
-## Open questions
-- The ticket for `--likeliest` doesn't say what to print when there's a set to choose but a search
-  is unfinished. Its short report alone would break rule 6, and "The only set this small." could break
-  rule 5. So the report adds the UNFINISHED lines that are described below. Is that wording right?
-
 ## Rules that must always hold
 1. Every diagnosis comes with whole-number values that pass all the checks by exact arithmetic, and
    the old checker accepts them.
@@ -17,6 +12,7 @@
 6. A search that stopped early, without showing that nothing works, is labeled UNFINISHED.
 7. No form is called passing unless it was put to at least one check.
 8. No rules can keep a search going past `--max-steps`. Work on `min`, `max` and `percent` counts.
+   All the examples together take at most twice that, however many sets there are.
 9. The set that `--likeliest` shows is one that the search lists without it, with the same values,
    and none of those has more slips. The option changes nothing but the report.
 10. An example is the nearest, by the rules below, unless its heading says that nearer values may
@@ -47,6 +43,7 @@
   too. It also holds within each group of a set's boxes that no check ties to the rest.
 - The examples share their own `--max-steps` for this. The search's go first, in the order that
   they're listed, and then the old blame's. Once those steps run low, each still gets an equal share.
+  An example that runs out changes no exit code, and adds no UNFINISHED line.
 - For a single box the example is always the nearest, over all the ranges that work. So finding it
   is part of the search's own steps, and a search that can't afford it is UNFINISHED.
 - Of two equally near values for a box, the example has the larger. In a set of several, the boxes

@@ -75,9 +75,24 @@ those show that nothing can, as when two verified totals disagree, it says that 
 instead.
 
 Work on `min`, `max` and `percent` counts as steps. A return of 50 boxes with three mistyped figures
-takes less than a tenth of the default. The steps can run out where one check has dozens of
-percentages of one box, where several boxes have to change together to fit many roundings, or where
-showing that nothing works means adding up dozens of separate roundings or floors.
+takes less than a tenth of the default. One typo is found even in a box that thousands of rows share,
+or under hundreds of percentages. The steps can run out where:
+- several boxes have to change together to fit many roundings, or rates with many decimals
+- a box that hundreds of rows or dozens of percentages share has to change along with another box
+- a box's dozens of percentages cancel out, so that only their roundings decide a check
+- one check has about 10,000 or more terms of one box
+- showing that nothing works means adding up dozens of separate roundings or floors
+- there are very many sets to try, or hundreds that each affect a check of thousands of boxes
+- a set has many boxes that many limits tie together
+
+An example is the nearest to the entries: its largest change is as small as it can be, and no box could
+be nearer without another being farther. The examples get steps of their own for that, up to twice
+`--max-steps` in all. If those run out, the values still pass, but the heading says so:
+
+    Blame a, b. For example, though nearer values may work:
+
+That changes no exit code, and a high enough `--max-steps` clears it. A single box's example is always
+the nearest.
 
 When sets tie, `--likeliest` says where to look first. It takes no value, and can go with any other
 option. In place of the full report, it gives the listed set that has the most slips, or the first of
@@ -93,6 +108,10 @@ A box's change is a slip if its entry and its example, as they're printed, diffe
 ways: one digit is changed, added or dropped; two neighboring digits are swapped; or the minus sign is
 added or dropped. If no other set is as small, the last line is `The only set this small.` If there's
 no set to choose, the report is the full one.
+
+It looks only at the nearest value, so it can miss a slip where a range of values works. Take
+`tax = percent(6.2, pay)`, with `tax = 2558` and `pay = 14260`. A pay of 41260 works and is one swap
+away, but the example is 41250, which isn't a slip.
 
 The searches and the exit codes are the same with it. If either search stops at a limit, `UNFINISHED`
 lines follow the count. A set that wasn't found can't be chosen, so if it stops at `--max-sets`, raise
@@ -132,6 +151,8 @@ size:
   neighbors are swapped. Getting the digits from the numbers, and the minus sign, are only tested.
 - A search that runs out of steps is marked unfinished. The one exception is a search that has found
   no set, and then shows that there is no diagnosis.
+- A single box's example is never marked as one that could be nearer. That it is the nearest is only
+  tested.
 - A report with an unfinished search has the word `UNFINISHED`, and exits with 3. Any other report
   exits with 0 if the form passes, and 1 if it fails.
 
@@ -143,16 +164,18 @@ within its steps, how long a run takes, or that the program won't crash.
 **Checked on every run,** with a proof that no findings can skip the checks. If one fails, there's no
 report.
 - With just a diagnosis's boxes changed to its example values, the form passes every check. The
-  solver's "can't pass" is proved, but the values that it finds are only checked.
+  search's "can't pass" is proved, but the values that it finds are only checked.
 - If the search stops at `--max-sets`, one more set of the same size makes the form pass.
-- The old checker, which reads the rules for itself, accepts each diagnosis's values too.
+- The old checker, which reads the rules for itself, accepts each diagnosis's values too. It works
+  out every check once, and for each diagnosis just those that failed or mention a changed box. That
+  this gives the same answer as working them all out again is only tested.
 - The old checker blames no verified box.
 - Each common factor that the solver gets from the library's gcd divides the numbers that it came from.
 
 **Only tested:**
 - Reading the files and the options, and handing them to the search. Generated forms and rules read
   back as they were written, no kind of line break hides a line, and the old checker can read the
-  rules that are accepted.
+  rules that are accepted. A number with a thousands comma is refused wherever it stands.
 - That the boxes shown as the old blame are the ones that the Python named, in its order.
 - The report's words and numbers. For 600 drawn forms and limits, a test reads the printed report,
   puts its values into the form for the old checker, and checks each thing that it says.
@@ -161,12 +184,14 @@ report.
 - That the search finishes, and finds values when there are some. It's compared with trying every
   value on small forms, and with plain arithmetic on payslips that have rates and real amounts.
 - That ordinary forms don't run out of steps: 300 drawn returns with three mistyped figures, two
-  tables of tax brackets, and 52 stubs with capped deductions whose verified totals disagree.
-- That the steps bound the search's time, on rules that are made to be too hard. They don't bound the
-  old checker's.
+  tables of tax brackets, 52 stubs with capped deductions whose verified totals disagree, and one typo
+  where up to 1,000 rows or 52 terms share a box.
+- That the steps bound the time of the search and the examples, on rules that are made to be too hard.
+  They don't bound the old checker's.
+- That thousands of tied sets on a large form take seconds.
 - That a form with no diagnosis is told so, whichever limit stops the search, if `--max-steps` is
   enough to show just that.
-- That example values, the old blame's and the search's, are the nearest to their entries, steps
-  allowing, and that ties are in the form's order. A single box's value is the nearest at any limit,
-  and the larger of two that are as near.
+- That example values, the old blame's and the search's, are the nearest to their entries unless the
+  heading says that they may not be, and that ties are in the form's order. A single box's value is
+  the nearest at any limit, and the larger of two that are as near.
 - Exit codes 2 and 4, and the Python itself.
