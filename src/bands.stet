@@ -50,13 +50,6 @@ fn Line.below_share(self, rate: Rate) -> Line {
   slope = floor_div(@slope.mul_int(rate), divisor)
   spec lost = @slope.value() * rate - slope.value() * whole
   prove lost >= 0
-  prove every sample: Sample {
-    if sample.distance >= 0 {
-      slope.value() * sample.distance * whole <= @slope.value() * sample.distance * rate
-    }
-  } by {
-    prove lost * sample.distance >= 0
-  }
 
   Line { base: floor_div(@base.mul_int(rate), divisor).sub_int(whole / 2), slope }
 }

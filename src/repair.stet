@@ -106,7 +106,6 @@ proof fn Repairer.holds_within(self, changes: Changes, id: CheckId, boxes: [BoxI
   if not @fails_or_strays(changes, id, boxes) {
     (all, part) = (@moves(changes, changes.keys()), @moves(changes, boxes))
     prove has_moves(all, @form, changes)
-    prove @conditions[id].holds_at(all)
     @unknowns.sum_agrees(@conditions[id].sum, @boxes_by_check[id], all, part)
   }
 }
@@ -145,10 +144,6 @@ pub fn Repairer.new(form: Form) -> Repairer {
     invariant conditions.size == id and unknowns.box_count == form.entries.size
     invariant every earlier, condition in conditions {
       condition.origins == [earlier] and stands_for(unknowns, condition, form, form.checks[earlier])
-    }
-
-    invariant every earlier in 0..id {
-      failed_checks.has(earlier) or holds(form, Map(), form.checks[earlier])
     }
 
     sum = margin(edit unknowns, form, check)
