@@ -92,6 +92,7 @@ spec fn Sweep.fits(self, point: Point) -> Bool {
 // The stride doubles while a condition fails, and halves until it's at a move where that one holds.
 fn Sweep.advance(self, edit way: Way, edit origins: List<Size>, edit budget: Budget) {
   proved require @is_sound(way, origins)
+  claim if succeeds { Budget.spend never failed }
   claim if succeeds { @is_sound(way, origins) and way.is_up == old way.is_up }
   claim every trial: Trial {
     if waives(trial.waived, old origins) { waives(trial.waived, origins) }
@@ -186,6 +187,8 @@ fn band_of(sum: Linear, known: Map<Unknown, Band>) -> Band {
 
 // Working out only what one condition needs keeps a try cheap, however many rows share the box.
 fn needs_of(system: System, edit budget: Budget) -> List<List<Size>> {
+  claim if succeeds { Budget.spend never failed }
+
   var positions = Map<Unknown, Size>(), needs = List<List<Size>>()
   for position, each in system.derived { positions[each.unknown] = position }
   for condition in system.conditions {
