@@ -4,18 +4,23 @@ import ./budget { Budget }
 import ./examples { Examples }
 import ./forms { BoxId, Changes, Form, all_hold, changes_just, is_sound, may_blame }
 import ./old_checker { Fault, OldChecker }
-import ./repair { Example, Repairer }
-import ./search { Limits, Outcome }
+import ./repair { Attempt, Example, Repairer }
+import ./search { BoxCount, Ending, Limits, Outcome }
 
 // The old module only names boxes. This says whether any values for them make the form pass.
 pub type OldVerdict = blames_nothing | works(Example) | cannot_work | unfinished
 
-// `are_nearest` says which of the outcome's repairs are known to have the nearest values.
+// The old blame, and then the search's outcome with an example for each of its sets.
 pub data Findings {
   old_blame: List<BoxId>,
   old_verdict: OldVerdict,
-  outcome: Outcome,
-  are_nearest: List<Bool>,
+  size: BoxCount,
+  examples: List<Example>,
+  ending: Ending,
+}
+
+spec fn Findings.outcome(self) -> Outcome {
+  Outcome { size: @size, repairs: @examples.map(example => example.changes), ending: @ending }
 }
 
 // The old blame's values are for just the boxes that it blamed, and if it's said to have none, no
@@ -35,14 +40,14 @@ spec fn is_true(verdict: OldVerdict, form: Form, blamed: [BoxId]) -> Bool {
 
 // One of the two searches stopped at a limit.
 pub spec fn stopped_early(findings: Findings) -> Bool {
-  findings.old_verdict is :unfinished or findings.outcome.ending is :unfinished(_)
+  findings.old_verdict is :unfinished or findings.ending is :unfinished(_)
 }
 
 // Returns none if the form passes.
 pub fn diagnose(form: Form, limits: Limits) -> Findings? {
   claim if succeeds { (result is none) == all_hold(form, Map()) }
   claim if succeeds and result is some(findings) {
-    every changes in findings.outcome.repairs { is_sound(form, changes) }
+    every example in findings.examples { is_sound(form, example.changes) }
       and every box in findings.old_blame { may_blame(form, box) }
       and if findings.old_verdict is :works(example) { is_sound(form, example.changes) }
   }
@@ -52,22 +57,17 @@ pub fn diagnose(form: Form, limits: Limits) -> Findings? {
   }
 
   // All that the search says of the form is true.
-  claim if succeeds and result is some(findings) { findings.outcome.is_true(form) }
+  claim if succeeds and result is some(findings) { findings.outcome().is_true(form) }
 
   // It stops at a limit on boxes or sets only once it has reached the one that it was given.
   claim if succeeds and result is some(findings) {
-    (findings.outcome.ending is not :unfinished(:boxes)
-        or findings.outcome.size == limits.max_boxes)
-      and (findings.outcome.ending is not :unfinished(:sets)
-        or findings.outcome.repairs.size == limits.max_sets)
+    (findings.ending is not :unfinished(:boxes) or findings.size == limits.max_boxes)
+      and (findings.ending is not :unfinished(:sets) or findings.examples.size == limits.max_sets)
   }
 
   // A single box's example never comes with a warning.
   claim if succeeds and result is some(findings) {
-    findings.are_nearest.size == findings.outcome.repairs.size
-      and (every index, changes in findings.outcome.repairs {
-        changes.size != 1 or findings.are_nearest[index]
-      })
+    (every example in findings.examples { example.changes.size != 1 or example.is_nearest })
       and if findings.old_verdict is :works(example) {
         example.changes.size != 1 or example.is_nearest
       }
@@ -77,7 +77,7 @@ pub fn diagnose(form: Form, limits: Limits) -> Findings? {
   claim if succeeds and result is some(findings) {
     last old_checker.confirm(checked, shown) returned _
       and checked == form
-      and (every changes in findings.outcome.repairs { shown.has(changes) })
+      and (every example in findings.examples { shown.has(example.changes) })
       and if findings.old_verdict is :works(example) { shown.has(example.changes) }
   }
 
@@ -90,53 +90,57 @@ pub fn diagnose(form: Form, limits: Limits) -> Findings? {
 
     repairer = Repairer(form)
     old_blame = old_checker.blame(form)
-    var old_verdict = judge_blame(repairer, old_blame, limits)
     found = search.find_smallest(form, repairer, limits)
     spec first_found = found
 
     // The examples share steps of their own, so that improving one can't cost a diagnosis.
     var nearer = Examples(repairer, limits.max_steps, 1 + found.repairs.size)
-    var listed = List<Example>()
+    var examples = List<Example>()
     for done, changes in found.repairs {
-      invariant listed.size == done and every index, example in listed {
+      invariant examples.size == done and every index, example in examples {
         forms.has_same_boxes(example.changes, found.repairs[index])
           and (example.changes.size != 1 or example.is_nearest)
       }
 
-      listed.push(nearer.nearest(changes))
+      examples.push(nearer.nearest(changes))
     }
 
-    if old_verdict is :works(first) { old_verdict = :works(nearer.nearest(first.changes)) }
-    outcome = Outcome { ..found, repairs: listed.map(example => example.changes) }
+    old_verdict = judge_blame(repairer, old_blame, limits, edit nearer)
+    findings = Findings { old_blame, old_verdict, size: found.size, examples, ending: found.ending }
 
-    var shown = copy outcome.repairs
-    if old_verdict is :works(example) { shown.push(example.changes) }
+    shown = findings.all_examples().map(example => example.changes)
     for changes in shown { check_example(form, repairer, changes) }
     old_checker.confirm(form, shown)
-    proof search.keeps_truth(form, first_found, outcome)
-
-    Findings {
-      old_blame,
-      old_verdict,
-      outcome,
-      are_nearest: listed.map(example => example.is_nearest),
-    }
+    proof search.keeps_truth(form, first_found, findings.outcome())
+    findings
   }
 }
 
-// This has its own steps, so that a poor blame can't use up the search's.
-fn judge_blame(repairer: Repairer, boxes: [BoxId], limits: Limits) -> OldVerdict {
+fn judge_blame(
+  repairer: Repairer,
+  boxes: [BoxId],
+  limits: Limits,
+  edit nearer: Examples,
+) -> OldVerdict {
   claim is_true(result, repairer.form, boxes)
-  claim if result is not :unfinished { Budget.spend never failed }
+  claim if result is not :unfinished { boxes.is_empty() or last attempt_blame returned some(_) }
+  claim if result is :works(example) { example.changes.size != 1 or example.is_nearest }
 
   if boxes.is_empty() { return :blames_nothing }
 
-  var budget = Budget(limits.max_steps)
-  attempt = repairer.attempt(boxes, edit budget) catch _ { return :unfinished }
+  attempt = attempt_blame(repairer, boxes, limits) else return :unfinished
   match attempt {
-    :repaired(changes) => :works(Example { changes, is_nearest: false })
+    :repaired(changes) => :works(nearer.nearest(changes))
     :blocked(_) => :cannot_work
   }
+}
+
+// Returns none if the steps run out. They're its own, so a poor blame can't use up the search's.
+fn attempt_blame(repairer: Repairer, boxes: [BoxId], limits: Limits) -> Attempt? {
+  claim if result is not none { Budget.spend never failed }
+
+  var budget = Budget(limits.max_steps)
+  repairer.attempt(boxes, edit budget) catch _ { return none }
 }
 
 fn check_example(form: Form, repairer: Repairer, changes: Changes) {
@@ -150,15 +154,13 @@ fn check_example(form: Form, repairer: Repairer, changes: Changes) {
   if not repairer.passes(form, changes) { panic("a repair doesn't pass the checks") }
 }
 
-// Returns the example for one of the search's sets.
-pub fn Findings.example(self, index: Int) -> Example {
-  claim identical(result.changes, @outcome.repairs[index])
-
-  Example { changes: @outcome.repairs[index], is_nearest: @are_nearest[index] }
+// Returns the search's examples, and then the old blame's if it has one.
+fn Findings.all_examples(self) -> List<Example> {
+  if @old_verdict is :works(blamed) { @examples + [blamed] } else { @examples }
 }
 
 pub fn Findings.is_finished(self) -> Bool {
   claim result == not stopped_early(self)
 
-  @outcome.ending is not :unfinished(_) and @old_verdict is not :unfinished
+  @ending is not :unfinished(_) and @old_verdict is not :unfinished
 }

@@ -20,20 +20,20 @@ test "any form gets its findings, and the old blame never beats the search" (
   findings = diagnose(sample.form(), generous) else return
   expect findings.is_finished()
   if findings.old_verdict is :works(example) {
-    expect findings.outcome.ending == :complete and findings.outcome.size <= example.changes.size
+    expect findings.ending == :complete and findings.size <= example.changes.size
   }
 }
 
 test "the old blame gets values if it has any" {
   findings = findings_for(read_form("p: a = b", "a = 1\nb = 2"))
   expect findings.old_verdict == :works(Example { changes: change(0, 2), is_nearest: true })
-  expect findings.outcome.repairs == [change(0, 2), change(1, 1)]
+  expect findings.examples.map(example => example.changes) == [change(0, 2), change(1, 1)]
 }
 
 test "the old blame gets none if it would break another check" {
   findings = findings_for(read_form("p: a = b\nq: a <= 1", "a = 1\nb = 2"))
   expect findings.old_blame == [0] and findings.old_verdict == :cannot_work
-  expect findings.outcome.repairs == [change(1, 1)]
+  expect findings.examples.map(example => example.changes) == [change(1, 1)]
 }
 
 test "running out of steps doesn't count against the old blame" {
@@ -47,10 +47,10 @@ test "no values for an example's boxes have a smaller largest change, or are nea
   for _ in 0..400 {
     form = samples.nearly_right_files(edit rng).form()
     findings = diagnose(form, Limits { ..generous, max_steps: 10_000_000 }) else continue
-    var examples = findings.outcome.repairs
-    if findings.old_verdict is :works(blamed) { examples.push(blamed.changes) }
-    for example in examples { expect_nothing_nearer(form, example) }
-    of_several_boxes += examples.count(example => example.size > 1)
+    for example in findings.all_examples() {
+      expect_nothing_nearer(form, example.changes)
+      if example.changes.size > 1 { of_several_boxes += 1 }
+    }
   }
 
   expect of_several_boxes > 100
@@ -75,10 +75,10 @@ test "examples are as near with min, max and percent" {
     files = samples.files_with_terms(edit rng, 3)
     form = read_form(files.rules, files.entries)
     findings = diagnose(form, Limits { ..generous, max_steps: 10_000_000 }) else continue
-    var examples = findings.outcome.repairs
-    if findings.old_verdict is :works(blamed) { examples.push(blamed.changes) }
-    for example in examples { expect_nothing_nearer(form, example) }
-    of_several_boxes += examples.count(example => example.size > 1)
+    for example in findings.all_examples() {
+      expect_nothing_nearer(form, example.changes)
+      if example.changes.size > 1 { of_several_boxes += 1 }
+    }
   }
 
   expect of_several_boxes > 50
@@ -101,12 +101,9 @@ test "a single box's example is the nearest, and the larger of two, however few 
     form = read_form(files.rules, files.entries)
     max_steps = rng.between(1, 10.pow(rng.between(2, 4)))
     findings = diagnose(form, Limits { ..generous, max_steps }) else continue
-    var examples = copy findings.outcome.repairs
-    if findings.old_verdict is :works(blamed) { examples.push(blamed.changes) }
-    if findings.outcome.size == 1 { expect not findings.are_nearest.has(false) }
-    for example in examples {
-      [box] = example.keys() else continue
-      expect example == nearest_value(form, box)
+    for example in findings.all_examples() {
+      [box] = example.changes.keys() else continue
+      expect example.is_nearest and example.changes == nearest_value(form, box)
       shown += 1
     }
 

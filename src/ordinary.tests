@@ -55,10 +55,10 @@ test "three mistyped figures on a return of 50 boxes are always diagnosed" {
     for box in boxes[3..3 + rng.below(20)] { form.entries[box].is_verified = true }
 
     findings = diagnose(form, limits) else continue
-    expect findings.is_finished() and findings.outcome.ending == :complete
-    expect findings.outcome.size <= 3
-    if findings.outcome.size == 3 {
-      expect findings.outcome.repairs.any(changes => changes.keys() == mistyped)
+    expect findings.is_finished() and findings.ending == :complete
+    expect findings.size <= 3
+    if findings.size == 3 {
+      expect findings.examples.any(example => example.changes.keys() == mistyped)
       exactly_found += 1
     }
   }
@@ -90,7 +90,7 @@ fn stubs(lines: [Str], first_total: Str, second_total: Str, error: Int) -> Form 
 // Returns the names of the checks that are said to rule out any diagnosis.
 fn hopeless_checks(form: Form) -> List<Text>? {
   findings = try diagnose(form, limits)
-  :impossible(checks) = findings.outcome.ending else return none
+  :impossible(checks) = findings.ending else return none
   expect findings.is_finished()
   checks.map(check => form.checks[check].name)
 }
@@ -139,7 +139,7 @@ test "typos are diagnosed when one box feeds two tables of tax brackets" {
     var form = worked_out(read_form(rules, "{given}\ntaxable = 0\nfederal = 0\nstate = 0\nnet = 0"))
     for _ in 0..3 { form.entries[rng.below(7)].amount += mistake(edit rng) }
     findings = diagnose(form, Limits { ..limits, max_steps: 5_000_000 }) else continue
-    expect findings.is_finished() and findings.outcome.ending == :complete
+    expect findings.is_finished() and findings.ending == :complete
   }
 }
 
@@ -148,7 +148,7 @@ test "a mistyped cap that 52 stubs share is found" {
   var form = worked_out(read_form("c: total = {total}", "total = 0 verified\ncap = 950"))
   form.entries[1].amount = 590
   findings = diagnose(form, Limits { ..limits, max_steps: 10_000_000 }) else panic("it fails")
-  expect findings.is_finished() and findings.outcome.repairs[0][1].to_int() == 950
+  expect findings.is_finished() and findings.examples[0].changes[1].to_int() == 950
 }
 
 test "two mistyped boxes that have to fit fine rates get values as near as the true ones" {
@@ -168,10 +168,10 @@ test "two mistyped boxes that have to fit fine rates get values as near as the t
     for box in 0..2 { form.entries[box].amount += rng.between(1, 99) }
 
     findings = diagnose(form, Limits { ..limits, max_steps: 10_000_000 }) else panic("it fails")
-    for changes in findings.outcome.repairs {
-      if changes.size < 2 { continue }
+    for example in findings.examples {
+      if example.changes.size < 2 { continue }
       pairs += 1
-      for box, amount in changes {
+      for box, amount in example.changes {
         expect amount.sub_int(form.entries[box].amount).to_int() is some(move) and move.abs() <= 99
       }
     }
@@ -223,13 +223,13 @@ test "one typo is found, however many terms share a box" {
     form.entries[box].amount += error
 
     findings = diagnose(form, Limits { ..limits, max_steps: 5_000_000 }) else continue
-    expect findings.is_finished() and findings.outcome.ending == :complete
-    changes =
-      findings.outcome.repairs.first_where(each => each.keys() == [box]) else panic("it's missed")
+    expect findings.is_finished() and findings.ending == :complete
+    example =
+      findings.examples.first_where(each => each.changes.keys() == [box]) else panic("it's missed")
 
     // The example is as near as the true value, and the next one toward the entry fails.
-    move = changes[box].sub_int(form.entries[box].amount)
+    move = example.changes[box].sub_int(form.entries[box].amount)
     expect move.abs().to_int() is some(distance) and distance <= error.abs()
-    expect not form.passes(Map.of_pairs([(box, changes[box].sub_int(move.sign()))]))
+    expect not form.passes(Map.of_pairs([(box, example.changes[box].sub_int(move.sign()))]))
   }
 }

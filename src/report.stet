@@ -3,7 +3,7 @@ import big { Integer }
 import ./diagnosis { Findings, stopped_early }
 import ./forms { BoxId, Entry, Form }
 import ./repair { Example }
-import ./search { Limit, Outcome }
+import ./search { Limit }
 import ./slips
 
 pub fn describe(form: Form, findings: Findings?) -> Text {
@@ -21,29 +21,28 @@ pub fn describe_likeliest(form: Form, findings: Findings?) -> Text {
   claim if findings is some(found) and stopped_early(found) { result.contains("UNFINISHED") }
 
   // It begins with the set that was chosen from the search's. With none, it's the full report.
-  claim if findings is some(found) and slips.likeliest(form, found.outcome.repairs) is some(best) {
-    result.starts_with(repair_with_slips(form, found.example(best)))
+  claim if findings is some(found) and slips.likeliest(form, found.examples) is some(best) {
+    result.starts_with(repair_with_slips(form, found.examples[best]))
   } else {
     result == describe(form, findings)
   }
 
   found = findings else return describe(form, findings)
-  best = slips.likeliest(form, found.outcome.repairs) else return describe(form, findings)
-  repair_with_slips(form, found.example(best)) + chosen_from(found)
+  best = slips.likeliest(form, found.examples) else return describe(form, findings)
+  repair_with_slips(form, found.examples[best]) + chosen_from(found)
 }
 
 // Says how many sets there were to choose from, and whether a search is unfinished.
 fn chosen_from(findings: Findings) -> Text {
   claim if stopped_early(findings) { result.contains("UNFINISHED") }
 
-  outcome = findings.outcome
-  var text = if outcome.ending is :complete and outcome.repairs.size == 1 {
+  var text = if findings.ending is :complete and findings.examples.size == 1 {
     "The only set this small.\n"
   } else {
-    "The likeliest of {outcome.repairs.size.with_noun("set")}.\n"
+    "The likeliest of {findings.examples.size.with_noun("set")}.\n"
   }
 
-  if outcome.ending is :unfinished(limit) { text.add(stop_notice(outcome, limit, indent: "")) }
+  if findings.ending is :unfinished(limit) { text.add(stop_notice(findings, limit, indent: "")) }
   if findings.old_verdict is :unfinished {
     text.add("UNFINISHED: the search for the old checker's values stopped at {option(:steps)}.\n")
   }
@@ -80,40 +79,39 @@ fn old_section(form: Form, findings: Findings) -> Text {
 }
 
 fn search_section(form: Form, findings: Findings) -> Text {
-  claim if findings.outcome.ending is :unfinished(_) { result.contains("UNFINISHED") }
+  claim if findings.ending is :unfinished(_) { result.contains("UNFINISHED") }
 
-  outcome = findings.outcome
   var text = "Search, for the smallest sets:\n"
-  for index in 0..outcome.repairs.size { text.add(repair(form, findings.example(index))) }
+  for example in findings.examples { text.add(repair(form, example)) }
 
-  text + match outcome.ending {
-    :complete => "  Complete: found {sets_found(outcome)}. No other set this small works.\n"
+  text + match findings.ending {
+    :complete => "  Complete: found {sets_found(findings)}. No other set this small works.\n"
     :impossible(checks) => {
       names = checks.map(check => form.checks[check].name).join(", ")
       "  Complete: there is no diagnosis.\n"
         + "  Whatever the unverified boxes hold, one of these checks fails: {names}.\n"
     }
-    :unfinished(limit) => stop_notice(outcome, limit, indent: "  ")
+    :unfinished(limit) => stop_notice(findings, limit, indent: "  ")
   }
 }
 
-fn stop_notice(outcome: Outcome, limit: Limit, indent: Str) -> Text {
+fn stop_notice(findings: Findings, limit: Limit, indent: Str) -> Text {
   claim result.contains("UNFINISHED")
 
-  found = sets_found(outcome)
+  found = sets_found(findings)
   known = match limit {
-    :boxes => "No set of up to {boxes(outcome.size)} works."
+    :boxes => "No set of up to {boxes(findings.size)} works."
     :sets => "Found {found}. No smaller set works, but others of this size do."
-    :steps if not outcome.repairs.is_empty() =>
+    :steps if not findings.examples.is_empty() =>
       "Found {found}. No smaller set works, but others of this size may."
-    :steps => "Nothing was found yet. A diagnosis needs at least {boxes(outcome.size)}."
+    :steps => "Nothing was found yet. A diagnosis needs at least {boxes(findings.size)}."
   }
 
   "{indent}UNFINISHED: the search stopped at {option(limit)}.\n{indent}{known}\n"
 }
 
-fn sets_found(outcome: Outcome) -> Text {
-  "{outcome.repairs.size.with_noun("set")} of {boxes(outcome.size)}"
+fn sets_found(findings: Findings) -> Text {
+  "{findings.examples.size.with_noun("set")} of {boxes(findings.size)}"
 }
 
 table option(limit: Limit) -> Str {

@@ -1,23 +1,24 @@
 // A mistyped figure is usually one slip of the keys, so the likeliest set has the most slips.
 import big { Integer }
-import ./forms { Changes, Form }
+import ./forms { Form }
+import ./repair { Example }
 
-// Returns the position of the first repair that has the most slips.
-pub fn likeliest(form: Form, repairs: [Changes]) -> Int? {
-  claim (result is none) == repairs.is_empty()
+// Returns the position of the first example that has the most slips.
+pub fn likeliest(form: Form, examples: [Example]) -> Int? {
+  claim (result is none) == examples.is_empty()
   claim if result is some(best) {
-    0 <= best < repairs.size
-      and every other in repairs { slip_count(form, other) <= slip_count(form, repairs[best]) }
-      and every earlier in repairs[..best] {
-        slip_count(form, earlier) < slip_count(form, repairs[best])
+    0 <= best < examples.size
+      and every other in examples { slip_count(form, other) <= slip_count(form, examples[best]) }
+      and every earlier in examples[..best] {
+        slip_count(form, earlier) < slip_count(form, examples[best])
       }
   }
 
-  repairs.find_max_by(changes => slip_count(form, changes))
+  examples.find_max_by(example => slip_count(form, example))
 }
 
-fn slip_count(form: Form, changes: Changes) -> Int {
-  changes.count((box, example) => is_slip(form.entries[box].amount, example))
+fn slip_count(form: Form, example: Example) -> Int {
+  example.changes.count((box, amount) => is_slip(form.entries[box].amount, amount))
 }
 
 pub fn is_slip(entry: Int, example: Integer) -> Bool {

@@ -1,3 +1,4 @@
+import ./forms { Changes }
 import ./reading { read_form }
 import ./typos { slips_of }
 
@@ -69,13 +70,13 @@ test "it agrees on any entry, for one slip and for two" (entry: Int, pick: Size)
 // Each box was entered as 100.
 fn likeliest_of(sets: [List<Int>]) -> Int? {
   form = read_form("c: a = b + c", "a = 100\nb = 100\nc = 100")
-  repairs = sets.map(examples => {
+  examples = sets.map(amounts => {
     var changes = Changes()
-    for box, example in examples { changes[box] = Integer.from_int(example) }
-    changes
+    for box, amount in amounts { changes[box] = Integer.from_int(amount) }
+    Example { changes, is_nearest: true }
   })
 
-  likeliest(form, repairs)
+  likeliest(form, examples)
 }
 
 test "the set with the most slips wins, and the first of several" {
