@@ -3,7 +3,7 @@
 import ./budget { Budget }
 import ./examples { Examples }
 import ./forms { BoxId, Changes, Form, all_hold, changes_just, is_sound, may_blame }
-import ./old_checker { Fault, OldChecker }
+import ./old_checker { OldChecker }
 import ./repair { Attempt, Example, Repairer }
 import ./search { BoxCount, Ending, Limits, Outcome }
 
@@ -82,38 +82,45 @@ pub fn diagnose(form: Form, limits: Limits) -> Findings? {
   }
 
   with OldChecker = old_checker.CrashGuard {} {
-    if old_checker.failed_checks(form, Map()) != form.failed_checks().map(check => check.name) {
-      fail Fault { message: "disagrees about which checks fail" }
-    }
-
+    old_checker.cross_check(form)
     if form.passes(Map()) { return none }
 
     repairer = Repairer(form)
-    old_blame = old_checker.blame(form)
-    found = search.find_smallest(form, repairer, limits)
-    spec first_found = found
-
-    // The examples share steps of their own, so that improving one can't cost a diagnosis.
-    var nearer = Examples(repairer, limits.max_steps, 1 + found.repairs.size)
-    var examples = List<Example>()
-    for done, changes in found.repairs {
-      invariant examples.size == done and every index, example in examples {
-        forms.has_same_boxes(example.changes, found.repairs[index])
-          and (example.changes.size != 1 or example.is_nearest)
-      }
-
-      examples.push(nearer.nearest(changes))
-    }
-
-    old_verdict = judge_blame(repairer, old_blame, limits, edit nearer)
-    findings = Findings { old_blame, old_verdict, size: found.size, examples, ending: found.ending }
-
-    shown = findings.all_examples().map(example => example.changes)
-    for changes in shown { check_example(form, repairer, changes) }
-    old_checker.confirm(form, shown)
-    proof search.keeps_truth(form, first_found, findings.outcome())
+    findings = run_searches(form, repairer, old_checker.blame(form), limits)
+    check_examples(form, repairer, findings)
     findings
   }
+}
+
+// The values in the findings haven't been checked yet.
+fn run_searches(form: Form, repairer: Repairer, old_blame: [BoxId], limits: Limits) -> Findings {
+  proved require repairer.form == form
+  claim if every example in result.examples { is_sound(form, example.changes) } {
+    result.outcome().is_true(form)
+  }
+
+  outcome = search.find_smallest(form, repairer, limits)
+  spec found = outcome
+
+  // The examples share steps of their own, so that improving one can't cost a diagnosis. The old
+  // blame's has the last turn.
+  var nearer = Examples(repairer, limits.max_steps, outcome.repairs.size + 1)
+  examples = nearer.nearest_each(outcome.repairs)
+  old_verdict = judge_blame(repairer, old_blame, limits, edit nearer)
+
+  findings = Findings {
+    old_blame,
+    old_verdict,
+    size: outcome.size,
+    examples,
+    ending: outcome.ending,
+  }
+
+  proof if every example in findings.examples { is_sound(form, example.changes) } {
+    search.keeps_truth(form, found, findings.outcome())
+  }
+
+  findings
 }
 
 fn judge_blame(
@@ -141,6 +148,19 @@ fn attempt_blame(repairer: Repairer, boxes: [BoxId], limits: Limits) -> Attempt?
 
   var budget = Budget(limits.max_steps)
   repairer.attempt(boxes, edit budget) catch _ { return none }
+}
+
+// Has this program and then the old checker try each example's values.
+fn check_examples(form: Form, repairer: Repairer, findings: Findings) {
+  proved require repairer.form == form
+  claim if succeeds {
+    (every example in findings.examples { is_sound(form, example.changes) })
+      and if findings.old_verdict is :works(example) { is_sound(form, example.changes) }
+  }
+
+  shown = findings.all_examples().map(example => example.changes)
+  for changes in shown { check_example(form, repairer, changes) }
+  old_checker.confirm(form, shown)
 }
 
 fn check_example(form: Form, repairer: Repairer, changes: Changes) {

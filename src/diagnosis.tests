@@ -2,7 +2,7 @@ import big { Integer }
 import random
 import sim
 import ./every_move { expect_nothing_nearer }
-import ./old_checker { BoxValue }
+import ./old_checker { BoxValue, Fault }
 import ./reading { read_form }
 import ./samples
 

@@ -18,6 +18,17 @@ pub fn Examples.new(repairer: Repairer, steps: Int, count: Int) -> Examples {
   Examples { repairer, budget: Budget(steps), least_steps: steps / count }
 }
 
+pub fn Examples.nearest_each(edit self, repairs: [Changes]) -> List<Example> {
+  claim result.size == repairs.size and every index, example in result {
+    has_same_boxes(example.changes, repairs[index])
+      and (example.changes.size != 1 or example.is_nearest)
+  }
+
+  var examples = List<Example>()
+  for repair in repairs { examples.push(@nearest(repair)) }
+  examples
+}
+
 // `repair` comes from an attempt, so a single box's value is already the nearest.
 pub fn Examples.nearest(edit self, repair: Changes) -> Example {
   claim has_same_boxes(result.changes, repair)

@@ -74,6 +74,13 @@ pub fn failed_checks(form: Form, changes: Changes) -> List<Text> {
   }
 }
 
+// Fails unless the old module agrees with this program about which checks the form fails.
+pub fn cross_check(form: Form) {
+  if failed_checks(form, Map()) != form.failed_checks().map(check => check.name) {
+    fail Fault { message: "disagrees about which checks fail" }
+  }
+}
+
 // The values are the changes, under their boxes' names.
 pub spec fn spells_out(values: [BoxValue], form: Form, changes: Changes) -> Bool {
   values.size == changes.size and every index, box in changes.keys() {
