@@ -1,10 +1,15 @@
 // Words the report.
-import big { Integer }
 import ./diagnosis { Findings, stopped_early }
-import ./forms { BoxId, Entry, Form }
+import ./forms { BoxId, Form }
 import ./repair { Example }
 import ./search { Limit }
 import ./slips
+
+// The full report indents its lines under their headings, and --likeliest has no headings.
+table Layout | indent: Str | marks_slips: Bool {
+  full       | "  "        | false
+  likeliest  | ""          | true
+}
 
 pub fn describe(form: Form, findings: Findings?) -> Text {
   // No form is called passing unless it was put to a check.
@@ -22,14 +27,14 @@ pub fn describe_likeliest(form: Form, findings: Findings?) -> Text {
 
   // It begins with the set that was chosen from the search's. With none, it's the full report.
   claim if findings is some(found) and slips.likeliest(form, found.examples) is some(best) {
-    result.starts_with(repair_with_slips(form, found.examples[best]))
+    result.starts_with(describe_example(form, found.examples[best], :likeliest))
   } else {
     result == describe(form, findings)
   }
 
   found = findings else return describe(form, findings)
   best = slips.likeliest(form, found.examples) else return describe(form, findings)
-  repair_with_slips(form, found.examples[best]) + chosen_from(found)
+  describe_example(form, found.examples[best], :likeliest) + chosen_from(found)
 }
 
 // Says how many sets there were to choose from, and whether a search is unfinished.
@@ -42,7 +47,7 @@ fn chosen_from(findings: Findings) -> Text {
     "The likeliest of {findings.examples.size.with_noun("set")}.\n"
   }
 
-  if findings.ending is :unfinished(limit) { text.add(stop_notice(findings, limit, indent: "")) }
+  if findings.ending is :unfinished(limit) { text.add(stop_notice(findings, limit, :likeliest)) }
   if findings.old_verdict is :unfinished {
     text.add("UNFINISHED: the search for the old checker's values stopped at {option(:steps)}.\n")
   }
@@ -70,7 +75,7 @@ fn old_section(form: Form, findings: Findings) -> Text {
   blamed = box_names(form, findings.old_blame)
   heading + match findings.old_verdict {
     :blames_nothing => "  It finds no box to blame.\n"
-    :works(example) => repair(form, example)
+    :works(example) => describe_example(form, example, :full)
     :cannot_work => "  Not a diagnosis: it blames {blamed},\n"
       + "  but no values for just those boxes pass every check.\n"
     :unfinished => "  UNFINISHED: it blames {blamed},\n"
@@ -82,7 +87,7 @@ fn search_section(form: Form, findings: Findings) -> Text {
   claim if findings.ending is :unfinished(_) { result.contains("UNFINISHED") }
 
   var text = "Search, for the smallest sets:\n"
-  for example in findings.examples { text.add(repair(form, example)) }
+  for example in findings.examples { text.add(describe_example(form, example, :full)) }
 
   text + match findings.ending {
     :complete => "  Complete: found {sets_found(findings)}. No other set this small works.\n"
@@ -91,11 +96,11 @@ fn search_section(form: Form, findings: Findings) -> Text {
       "  Complete: there is no diagnosis.\n"
         + "  Whatever the unverified boxes hold, one of these checks fails: {names}.\n"
     }
-    :unfinished(limit) => stop_notice(findings, limit, indent: "  ")
+    :unfinished(limit) => stop_notice(findings, limit, :full)
   }
 }
 
-fn stop_notice(findings: Findings, limit: Limit, indent: Str) -> Text {
+fn stop_notice(findings: Findings, limit: Limit, layout: Layout) -> Text {
   claim result.contains("UNFINISHED")
 
   found = sets_found(findings)
@@ -107,7 +112,7 @@ fn stop_notice(findings: Findings, limit: Limit, indent: Str) -> Text {
     :steps => "Nothing was found yet. A diagnosis needs at least {boxes(findings.size)}."
   }
 
-  "{indent}UNFINISHED: the search stopped at {option(limit)}.\n{indent}{known}\n"
+  "{layout.indent}UNFINISHED: the search stopped at {option(limit)}.\n{layout.indent}{known}\n"
 }
 
 fn sets_found(findings: Findings) -> Text {
@@ -120,31 +125,18 @@ table option(limit: Limit) -> Str {
   :steps => "--max-steps"
 }
 
-fn repair(form: Form, example: Example) -> Text {
-  var text = "  {blame_line(form, example)}\n"
-  for box, amount in example.changes { text.add("    {example_line(form.entries[box], amount)}\n") }
-  text
-}
-
-fn repair_with_slips(form: Form, example: Example) -> Text {
-  var text = "{blame_line(form, example)}\n"
+fn describe_example(form: Form, example: Example, layout: Layout) -> Text {
+  blamed = box_names(form, example.changes.keys())
+  warning = if example.is_nearest { "" } else { ", though nearer values may work" }
+  var text = "{layout.indent}Blame {blamed}. For example{warning}:\n"
   for box, amount in example.changes {
     entry = form.entries[box]
-    mark = if slips.is_slip(entry.amount, amount) { ", a slip" } else { "" }
-    text.add("  {example_line(entry, amount)}{mark}\n")
+    note = if amount.to_int() == entry.amount { "as entered" } else { "was {entry.amount}" }
+    mark = if layout.marks_slips and slips.is_slip(entry.amount, amount) { ", a slip" } else { "" }
+    text.add("{layout.indent}  {entry.name} = {amount}  # {note}{mark}\n")
   }
 
   text
-}
-
-fn blame_line(form: Form, example: Example) -> Text {
-  warning = if example.is_nearest { "" } else { ", though nearer values may work" }
-  "Blame {box_names(form, example.changes.keys())}. For example{warning}:"
-}
-
-fn example_line(entry: Entry, amount: Integer) -> Text {
-  note = if amount.to_int() == entry.amount { "as entered" } else { "was {entry.amount}" }
-  "{entry.name} = {amount}  # {note}"
 }
 
 fn box_names(form: Form, ids: [BoxId]) -> Text { ids.map(box => form.entries[box].name).join(", ") }
