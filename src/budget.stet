@@ -13,4 +13,4 @@ pub fn Budget.spend(edit self, steps: Int) {
   @steps_left -= steps
 }
 
-pub fn Budget.top_up(edit self, steps: Int) { @steps_left = max(@steps_left, steps) }
+pub fn Budget.raise_to_at_least(edit self, steps: Int) { @steps_left = max(@steps_left, steps) }

@@ -1,10 +1,10 @@
 // Gets both diagnoses of a form. Neither the search nor the old module is trusted: every set of
 // values is checked here, and by the old checker, before it's handed on.
 import ./budget { Budget }
-import ./examples { Examples }
+import ./examples { Example, Examples }
 import ./forms { BoxId, Changes, Form, all_hold, changes_just, is_sound, may_blame }
 import ./old_checker { OldChecker }
-import ./repair { Attempt, Example, Repairer }
+import ./repair { Attempt, Repairer }
 import ./search { BoxCount, Ending, Limits, Outcome }
 
 // The old module only names boxes. This says whether any values for them make the form pass.

@@ -1,7 +1,13 @@
-// Gives each diagnosis the values that are nearest to its entries.
+// Turns repairs into the examples that a report shows. nearest.stet finds the nearest values, and
+// this shares out the steps for that.
+import graph
 import ./budget { Budget }
 import ./forms { BoxId, Changes, has_same_boxes }
-import ./repair { Example, Repairer }
+import ./nearest
+import ./repair { CheckId, Repairer }
+
+// Values that pass. `is_nearest` is false if the steps ran out before that was known.
+pub data Example { changes: Changes, is_nearest: Bool }
 
 pub type Examples {
   repairer: read Repairer,
@@ -37,9 +43,9 @@ pub fn Examples.nearest(edit self, repair: Changes) -> Example {
 
   if repair.size == 1 { return Example { changes: repair, is_nearest: true } }
 
-  @budget.top_up(@least_steps)
+  @budget.raise_to_at_least(@least_steps)
   var nearer = Changes(), is_nearest = true
-  for group in @repairer.groups(repair.keys()) {
+  for group in groups(@repairer, repair.keys()) {
     part = @settle(Map.of(group, box => (box, repair[box])))
     for box, amount in part.changes { nearer[box] = amount }
     if not part.is_nearest { is_nearest = false }
@@ -48,12 +54,36 @@ pub fn Examples.nearest(edit self, repair: Changes) -> Example {
   Example { changes: Map.of(repair.keys(), box => (box, nearer[box])), is_nearest }
 }
 
+// Splits boxes into groups that have no check in common, so that each group can move by itself.
+fn groups(repairer: Repairer, boxes: [BoxId]) -> List<List<BoxId>> {
+  var linked = graph.UnionFind(), first_places = Map<CheckId, Size>(), places = Map<BoxId, Size>()
+  for place, box in boxes {
+    places[box] = place
+    for check in repairer.checks_by_box[box] {
+      _ = linked.union(place, first_places.get_or_insert(check, place))
+    }
+  }
+
+  boxes.group_by(box => linked.find(places[box])).values()
+}
+
+// Moves one group's boxes as near their entries as the steps that are left can find.
 fn Examples.settle(edit self, group: Changes) -> Example {
   claim if result.is_nearest { Budget.spend never failed }
 
-  if @settled.get(group.keys()) is some(changes) { return Example { changes, is_nearest: true } }
+  boxes = group.keys()
+  if @settled.get(boxes) is some(changes) { return Example { changes, is_nearest: true } }
 
-  example = @repairer.nearest(group, edit @budget)
-  if example.is_nearest { @settled[group.keys()] = example.changes }
-  example
+  checks = Set.of(boxes.flat_map(box => @repairer.checks_by_box[box]))
+  var distances = @repairer.distances_of(group), is_nearest = true
+  {
+    system = @repairer.system_for(boxes, checks, edit @budget)
+    nearest.improve(system, boxes, edit distances, edit @budget)
+  } catch budget.OutOfSteps(_) {
+    is_nearest = false
+  }
+
+  changes = @repairer.moved_by(boxes, distances)
+  if is_nearest { @settled[boxes] = changes }
+  Example { changes, is_nearest }
 }

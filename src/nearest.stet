@@ -1,13 +1,43 @@
-// Moves a solution toward 0. The solver settles one unknown at a time, so where several are tied
-// together, a small value for one can force a huge value on the next.
+// Finds the nearest values. An unknown is how far a box moves, so the solution that's nearest to 0
+// is the example that's nearest to the entries. There are two ways in:
+//
+// - A single box gets its nearest value at once, from `sweep_or_solve`. That's on the search's own
+//   steps, so a single box's example is always the nearest.
+// - Several boxes get any values that work while the search runs, and `improve` then moves those
+//   nearer. That's on the examples' steps (examples.stet), and they're the nearest if it finishes.
 import big { Integer }
 import ./budget { Budget }
 import ./cases { System }
 import ./linear { Linear, Multiple, Unknown, Values }
-import ./solver { Condition }
+import ./solver { Answer, Condition }
+import ./sweep
 
-// Makes the largest value as small as it can be, and then each one in turn, without letting another
-// grow. `values` meets the conditions throughout, so it's still a solution if the steps run out.
+// With no more derived unknowns than this, the solver makes short work of a single box.
+pub const few_derived = 8
+
+// Chooses how to find a single box's nearest value: by the sweep if it has many terms, and by the
+// solver if it has few or the sweep gives up.
+pub fn sweep_or_solve(system: System, box: Unknown, edit budget: Budget) -> Answer {
+  claim if succeeds { Budget.spend never failed }
+  claim if succeeds and result is :contradiction(origins) { system.is_refuted_by(origins) }
+
+  if system.derived.size > few_derived and sweep.solve(system, box, edit budget) is some(answer) {
+    return answer
+  }
+
+  var answer = cases.solve(system, edit budget)
+
+  // The solver's value is only the nearest if there's just one range that works.
+  if edit answer is :solved(values) and not system.derived.is_empty() {
+    improve(system, [box], edit values, edit budget)
+  }
+
+  answer
+}
+
+// The solver settles one unknown at a time, so a small value for one can force a huge value on the
+// next. This makes the largest value as small as it can be, and then each one in turn, without
+// letting another grow. `values` is a solution throughout, even if the steps run out.
 pub fn improve(system: System, unknowns: [Unknown], edit values: Values, edit budget: Budget) {
   if unknowns.size > 1 {
     approach(system, unknowns, edit values, edit budget)

@@ -1,6 +1,5 @@
 // Looks for values for a given set of boxes that make a form pass.
 import big { Integer }
-import graph
 import ./budget { Budget }
 import ./cases { System }
 import ./forms {
@@ -9,12 +8,8 @@ import ./forms {
 }
 import ./linear { Linear, Point, Values }
 import ./nearest
-import ./solver { Answer, Condition, Trial }
-import ./sweep
+import ./solver { Condition, Trial }
 import ./unknowns { Unknowns, has_moves }
-
-// With no more derived unknowns than this, the solver makes short work of a single box.
-const few_derived = 8
 
 // A check's position among the form's checks.
 pub type CheckId = Size
@@ -26,7 +21,7 @@ pub type Repairer {
   unknowns: Unknowns,
   conditions: List<Condition>,
   boxes_by_check: List<List<BoxId>>,
-  checks_by_box: List<List<CheckId>>,
+  pub readonly checks_by_box: List<List<CheckId>>,
   pub readonly failed_checks: List<CheckId>,
   pub readonly form: ProofOnly<Form>,
 }
@@ -132,9 +127,6 @@ pub spec fn Repairer.is_blocked(self, boxes: [BoxId], checks: [CheckId]) -> Bool
 
 // `blocked` lists checks that can't all pass, whatever the boxes are changed to.
 pub type Attempt = repaired(Changes) | blocked(List<CheckId>)
-
-// Values that pass. `is_nearest` is false if the steps ran out before that was known.
-pub data Example { changes: Changes, is_nearest: Bool }
 
 pub fn Repairer.new(form: Form) -> Repairer {
   claim result.form == form
@@ -242,7 +234,14 @@ pub fn Repairer.attempt(self, boxes: [BoxId], edit budget: Budget) -> Attempt {
   }
 
   system = @system_for(boxes, @affected_by(boxes), edit budget)
-  match solve(system, boxes, edit budget) {
+  spec asked = system
+  answer = if boxes is [box] {
+    nearest.sweep_or_solve(system, box, edit budget)
+  } else {
+    cases.solve(system, edit budget)
+  }
+
+  match answer {
     :contradiction(checks) => {
       prove every changes: Changes {
         if spares_verified(@form, changes) {
@@ -251,14 +250,14 @@ pub fn Repairer.attempt(self, boxes: [BoxId], edit budget: Budget) -> Attempt {
       } by {
         waived = other_ids(@conditions.size, checks)
         trial = Trial { point: @moves(changes, boxes), waived }
-        prove every condition in system.conditions { trial.meets(condition) } by {
+        prove every condition in asked.conditions { trial.meets(condition) } by {
           prove @is_narrowed(condition, boxes)
           id = condition.origins[0]
           @holds_within(changes, id, boxes)
           prove if checks.has(id) { condition.holds_at(trial.point) } else { waived.has(id) }
         }
 
-        prove system.is_met(trial)
+        prove asked.is_met(trial)
       }
 
       :blocked(checks)
@@ -267,64 +266,22 @@ pub fn Repairer.attempt(self, boxes: [BoxId], edit budget: Budget) -> Attempt {
   }
 }
 
-fn solve(system: System, boxes: [BoxId], edit budget: Budget) -> Answer {
-  claim if succeeds { Budget.spend never failed }
-  claim if succeeds and result is :contradiction(checks) { system.is_refuted_by(checks) }
-
-  if boxes is [box]
-      and system.derived.size > few_derived
-      and sweep.solve(system, box, edit budget) is some(answer) {
-    return answer
-  }
-
-  var answer = cases.solve(system, edit budget)
-
-  // The solver's value is only the nearest if there's just one range that works.
-  if edit answer is :solved(distances) and boxes.size == 1 and not system.derived.is_empty() {
-    nearest.improve(system, boxes, edit distances, edit budget)
-  }
-
-  answer
+// Returns how far each of the changes moves its box.
+pub fn Repairer.distances_of(self, changes: Changes) -> Values {
+  Map.of_pairs(changes.map((box, amount) => (box, amount.sub_int(@amounts[box]))))
 }
 
-// Splits boxes into groups that have no check in common, so that each group can move by itself.
-pub fn Repairer.groups(self, boxes: [BoxId]) -> List<List<BoxId>> {
-  var linked = graph.UnionFind(), first_places = Map<CheckId, Size>(), places = Map<BoxId, Size>()
-  for place, box in boxes {
-    places[box] = place
-    for check in @checks_by_box[box] {
-      _ = linked.union(place, first_places.get_or_insert(check, place))
-    }
-  }
-
-  boxes.group_by(box => linked.find(places[box])).values()
-}
-
-// Moves one group of a repair's boxes as near their entries as these steps can find.
-pub fn Repairer.nearest(self, group: Changes, edit budget: Budget) -> Example {
-  claim if result.is_nearest { Budget.spend never failed }
-
-  boxes = group.keys()
-  var is_nearest = true
-  var distances = Map.of_pairs(group.map((box, amount) => (box, amount.sub_int(@amounts[box]))))
-  nearest.improve(
-    @system_for(boxes, Set.of(boxes.flat_map(box => @checks_by_box[box])), edit budget),
-    boxes,
-    edit distances,
-    edit budget,
-  ) catch budget.OutOfSteps(_) {
-    is_nearest = false
-  }
-
-  Example { changes: @moved_by(boxes, distances), is_nearest }
-}
-
-fn Repairer.moved_by(self, boxes: [BoxId], distances: Values) -> Changes {
+pub fn Repairer.moved_by(self, boxes: [BoxId], distances: Values) -> Changes {
   Map.of(boxes, box => (box, (distances.get(box) else Integer.from_int(0)).add_int(@amounts[box])))
 }
 
 // Returns what these boxes' moves have to satisfy to pass these checks, when no other box moves.
-fn Repairer.system_for(self, boxes: [BoxId], checks: Set<CheckId>, edit budget: Budget) -> System {
+pub fn Repairer.system_for(
+  self,
+  boxes: [BoxId],
+  checks: Set<CheckId>,
+  edit budget: Budget,
+) -> System {
   claim if succeeds {
     every condition in result.conditions { @is_narrowed(condition, boxes) }
   }
@@ -361,7 +318,7 @@ spec fn other_ids(count: Int, checks: [CheckId]) -> [Int] {
 }
 
 // The condition comes from one check, and says the same while only `boxes` move.
-spec fn Repairer.is_narrowed(self, condition: Condition, boxes: [BoxId]) -> Bool {
+pub spec fn Repairer.is_narrowed(self, condition: Condition, boxes: [BoxId]) -> Bool {
   condition.origins is [id] and id < @conditions.size and every point: Point {
     if @unknowns.move_only(point, boxes) {
       condition.holds_at(point) == @conditions[id].holds_at(point)

@@ -1,8 +1,9 @@
 import random
 import ./reading { read_form }
 import ./samples
+import ./sweep
 
-fn attempt_on(form: Form, boxes: [BoxId]) -> Attempt {
+pub fn attempt_on(form: Form, boxes: [BoxId]) -> Attempt {
   var budget = Budget(100_000_000)
   Repairer(form).attempt(boxes, edit budget)
 }
@@ -10,11 +11,6 @@ fn attempt_on(form: Form, boxes: [BoxId]) -> Attempt {
 fn repaired_amounts(rules: Str, entries: Str, boxes: [BoxId]) -> List<Text>? {
   :repaired(changes) = attempt_on(read_form(rules, entries), boxes) else return none
   changes.values().map(amount => amount.text())
-}
-
-fn nearest_within(form: Form, changes: Changes, steps: Int) -> Example {
-  var budget = Budget(steps)
-  Repairer(form).nearest(changes, edit budget)
 }
 
 test "a box moves no further than it has to" {
@@ -47,19 +43,6 @@ test "a repair passes, and has just the boxes that were asked for" (
   }
 }
 
-test "however few steps there are for making an example nearer, it still passes" {
-  form = read_form("c: 545 * a + 180 * b = 719745", "a = 1200\nb = 340")
-  :repaired(first) = attempt_on(form, [0, 1]) else panic("the form can be repaired")
-  var seen = Set<Text>()
-  for steps in 0..1000 {
-    Example { changes, is_nearest } = nearest_within(form, first, steps)
-    expect form.passes(changes) and changes.keys() == [0, 1]
-    seen.add("{changes[0]}, {changes[1]}{if is_nearest { "" } else { "?" }}")
-  }
-
-  expect seen.keys() == ["1173, 447?", "1209, 338?", "1209, 338"]
-}
-
 // Says that box 0 is 2,000, or else half of box 1 if that's smaller.
 fn capped_half(entries: Str) -> Form {
   half = forms.Term {
@@ -89,18 +72,6 @@ test "a single box gets the nearest value in any range, and the larger of two th
   expect repaired_amounts(apart, "a = 500", [0]) == ["600"]
   expect repaired_amounts("c: min(a - 500, 500 - a) <= -100", "a = 500", [0]) == ["600"]
   expect repaired_amounts("{apart}\nd: a <= 599", "a = 500", [0]) == ["400"]
-}
-
-test "boxes get the larger of two values in their order" {
-  form = read_form("c: max(a, -a) >= 5\nd: a + b = 0\ne: max(c, -c) = a", "a = 0\nb = 0\nc = 0")
-  :repaired(first) = attempt_on(form, [0, 1, 2]) else panic("the form can be repaired")
-  expect nearest_within(form, first, 100_000).changes.values().map(amount => amount.text())
-    == ["5", "-5", "5"]
-
-  mirrored = read_form("c: max(a, -a) >= 5\nd: a + b = 0", "a = 0\nb = 0")
-  given = Map.of_pairs([(BoxId(1), Integer.from_int(-9)), (BoxId(0), Integer.from_int(9))])
-  expect nearest_within(mirrored, given, 100_000).changes.values().map(amount => amount.text())
-    == ["5", "-5"]
 }
 
 fn moved(form: Form, move: Int) -> Changes {
@@ -152,7 +123,7 @@ test "a sweep finds what trying each move finds, or else gives up" {
 
 // These always pass, and have enough terms for a sweep.
 fn idle_checks() -> Text {
-  List.filled_by(few_derived, index => "idle{index}: max(a, {index}) >= 0\n").join("")
+  List.filled_by(nearest.few_derived, index => "idle{index}: max(a, {index}) >= 0\n").join("")
 }
 
 test "a sweep gives the larger of two values that are as near" {

@@ -1,7 +1,7 @@
 // Words the report.
 import ./diagnosis { Findings, stopped_early }
+import ./examples { Example }
 import ./forms { BoxId, Form }
-import ./repair { Example }
 import ./search { Limit }
 import ./slips
 

@@ -1,7 +1,7 @@
 // A mistyped figure is usually one slip of the keys, so the likeliest set has the most slips.
 import big { Integer }
+import ./examples { Example }
 import ./forms { Form }
-import ./repair { Example }
 
 // Returns the position of the first example that has the most slips.
 pub fn likeliest(form: Form, examples: [Example]) -> Int? {
