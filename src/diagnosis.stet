@@ -1,10 +1,12 @@
 // Gets both diagnoses of a form. Neither the search nor the old module is trusted: every set of
 // values is checked here, and by the old checker, before it's handed on.
 import ./budget { Budget }
+import ./conditions { Conditions }
 import ./examples { Example, Examples }
 import ./forms { BoxId, Changes, Form, all_hold, changes_just, is_sound, may_blame }
 import ./old_checker { OldChecker }
-import ./repair { Attempt, Repairer }
+import ./recheck
+import ./repair { Attempt }
 import ./search { BoxCount, Ending, Limits, Outcome }
 
 // The old module only names boxes. This says whether any values for them make the form pass.
@@ -85,28 +87,33 @@ pub fn diagnose(form: Form, limits: Limits) -> Findings? {
     old_checker.cross_check(form)
     if form.passes(Map()) { return none }
 
-    repairer = Repairer(form)
-    findings = run_searches(form, repairer, old_checker.blame(form), limits)
-    check_examples(form, repairer, findings)
+    conditions = Conditions(form)
+    findings = run_searches(form, conditions, old_checker.blame(form), limits)
+    check_examples(form, conditions, findings)
     findings
   }
 }
 
 // The values in the findings haven't been checked yet.
-fn run_searches(form: Form, repairer: Repairer, old_blame: [BoxId], limits: Limits) -> Findings {
-  proved require repairer.form == form
+fn run_searches(
+  form: Form,
+  conditions: Conditions,
+  old_blame: [BoxId],
+  limits: Limits,
+) -> Findings {
+  proved require conditions.form == form
   claim if every example in result.examples { is_sound(form, example.changes) } {
     result.outcome().is_true(form)
   }
 
-  outcome = search.find_smallest(form, repairer, limits)
+  outcome = search.find_smallest(form, conditions, limits)
   spec found = outcome
 
   // The examples share steps of their own, so that improving one can't cost a diagnosis. The old
   // blame's has the last turn.
-  var nearer = Examples(repairer, limits.max_steps, outcome.repairs.size + 1)
+  var nearer = Examples(conditions, limits.max_steps, outcome.repairs.size + 1)
   examples = nearer.nearest_each(outcome.repairs)
-  old_verdict = judge_blame(repairer, old_blame, limits, edit nearer)
+  old_verdict = judge_blame(conditions, old_blame, limits, edit nearer)
 
   findings = Findings {
     old_blame,
@@ -124,18 +131,18 @@ fn run_searches(form: Form, repairer: Repairer, old_blame: [BoxId], limits: Limi
 }
 
 fn judge_blame(
-  repairer: Repairer,
+  conditions: Conditions,
   boxes: [BoxId],
   limits: Limits,
   edit nearer: Examples,
 ) -> OldVerdict {
-  claim is_true(result, repairer.form, boxes)
+  claim is_true(result, conditions.form, boxes)
   claim if result is not :unfinished { boxes.is_empty() or last attempt_blame returned some(_) }
   claim if result is :works(example) { example.changes.size != 1 or example.is_nearest }
 
   if boxes.is_empty() { return :blames_nothing }
 
-  attempt = attempt_blame(repairer, boxes, limits) else return :unfinished
+  attempt = attempt_blame(conditions, boxes, limits) else return :unfinished
   match attempt {
     :repaired(changes) => :works(nearer.nearest(changes))
     :blocked(_) => :cannot_work
@@ -143,35 +150,24 @@ fn judge_blame(
 }
 
 // Returns none if the steps run out. They're its own, so a poor blame can't use up the search's.
-fn attempt_blame(repairer: Repairer, boxes: [BoxId], limits: Limits) -> Attempt? {
+fn attempt_blame(conditions: Conditions, boxes: [BoxId], limits: Limits) -> Attempt? {
   claim if result is not none { Budget.spend never failed }
 
   var budget = Budget(limits.max_steps)
-  repairer.attempt(boxes, edit budget) catch _ { return none }
+  repair.attempt(conditions, boxes, edit budget) catch _ { return none }
 }
 
 // Has this program and then the old checker try each example's values.
-fn check_examples(form: Form, repairer: Repairer, findings: Findings) {
-  proved require repairer.form == form
+fn check_examples(form: Form, conditions: Conditions, findings: Findings) {
+  proved require conditions.form == form
   claim if succeeds {
     (every example in findings.examples { is_sound(form, example.changes) })
       and if findings.old_verdict is :works(example) { is_sound(form, example.changes) }
   }
 
   shown = findings.all_examples().map(example => example.changes)
-  for changes in shown { check_example(form, repairer, changes) }
+  for changes in shown { recheck.panic_unless_sound(form, conditions, changes) }
   old_checker.confirm(form, shown)
-}
-
-fn check_example(form: Form, repairer: Repairer, changes: Changes) {
-  proved require repairer.form == form
-  claim is_sound(form, changes)
-
-  if changes.any((box, _) => form.entries[box].is_verified) {
-    panic("a repair changes a verified box")
-  }
-
-  if not repairer.passes(form, changes) { panic("a repair doesn't pass the checks") }
 }
 
 // Returns the search's examples, and then the old blame's if it has one.

@@ -1,7 +1,8 @@
 // A slow model of the search, which tries every subset.
 import ./budget { Budget }
+import ./conditions { Conditions }
 import ./forms { BoxId, Form }
-import ./repair { Repairer }
+import ./repair
 
 fn subsets_of_unverified(form: Form) -> List<List<BoxId>> {
   var subsets: List<List<BoxId>> = [[]]
@@ -20,5 +21,5 @@ pub fn smallest_sets(form: Form, can_repair: fn([BoxId]) -> Bool) -> List<List<B
 
 pub fn solver_can_repair(form: Form, boxes: [BoxId]) -> Bool {
   var budget = Budget(100_000_000)
-  Repairer(form).attempt(boxes, edit budget) is :repaired(_)
+  repair.attempt(Conditions(form), boxes, edit budget) is :repaired(_)
 }

@@ -2,15 +2,15 @@
 // this shares out the steps for that.
 import graph
 import ./budget { Budget }
+import ./conditions { CheckId, Conditions }
 import ./forms { BoxId, Changes, has_same_boxes }
 import ./nearest
-import ./repair { CheckId, Repairer }
 
 // Values that pass. `is_nearest` is false if the steps ran out before that was known.
 pub data Example { changes: Changes, is_nearest: Bool }
 
 pub type Examples {
-  repairer: read Repairer,
+  conditions: read Conditions,
   budget: Budget,
   least_steps: Int,
 
@@ -20,8 +20,8 @@ pub type Examples {
 
 // The examples take what they need of `steps`, in turn. So that a hard one can't starve the rest,
 // each is sure of an equal share. That comes to at most twice `steps`, however many there are.
-pub fn Examples.new(repairer: Repairer, steps: Int, count: Int) -> Examples {
-  Examples { repairer, budget: Budget(steps), least_steps: steps / count }
+pub fn Examples.new(conditions: Conditions, steps: Int, count: Int) -> Examples {
+  Examples { conditions, budget: Budget(steps), least_steps: steps / count }
 }
 
 pub fn Examples.nearest_each(edit self, repairs: [Changes]) -> List<Example> {
@@ -45,7 +45,7 @@ pub fn Examples.nearest(edit self, repair: Changes) -> Example {
 
   @budget.raise_to_at_least(@least_steps)
   var nearer = Changes(), is_nearest = true
-  for group in groups(@repairer, repair.keys()) {
+  for group in groups(@conditions, repair.keys()) {
     part = @settle(Map.of(group, box => (box, repair[box])))
     for box, amount in part.changes { nearer[box] = amount }
     if not part.is_nearest { is_nearest = false }
@@ -55,11 +55,11 @@ pub fn Examples.nearest(edit self, repair: Changes) -> Example {
 }
 
 // Splits boxes into groups that have no check in common, so that each group can move by itself.
-fn groups(repairer: Repairer, boxes: [BoxId]) -> List<List<BoxId>> {
+fn groups(conditions: Conditions, boxes: [BoxId]) -> List<List<BoxId>> {
   var linked = graph.UnionFind(), first_places = Map<CheckId, Size>(), places = Map<BoxId, Size>()
   for place, box in boxes {
     places[box] = place
-    for check in repairer.checks_by_box[box] {
+    for check in conditions.checks_by_box[box] {
       _ = linked.union(place, first_places.get_or_insert(check, place))
     }
   }
@@ -74,16 +74,16 @@ fn Examples.settle(edit self, group: Changes) -> Example {
   boxes = group.keys()
   if @settled.get(boxes) is some(changes) { return Example { changes, is_nearest: true } }
 
-  checks = Set.of(boxes.flat_map(box => @repairer.checks_by_box[box]))
-  var distances = @repairer.distances_of(group), is_nearest = true
+  checks = Set.of(boxes.flat_map(box => @conditions.checks_by_box[box]))
+  var distances = @conditions.distances_of(group), is_nearest = true
   {
-    system = @repairer.system_for(boxes, checks, edit @budget)
+    system = @conditions.system_for(boxes, checks, edit @budget)
     nearest.improve(system, boxes, edit distances, edit @budget)
   } catch budget.OutOfSteps(_) {
     is_nearest = false
   }
 
-  changes = @repairer.moved_by(boxes, distances)
+  changes = @conditions.moved_by(boxes, distances)
   if is_nearest { @settled[boxes] = changes }
   Example { changes, is_nearest }
 }

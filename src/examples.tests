@@ -8,8 +8,8 @@ fn changes_of(pairs: [(BoxId, Int)]) -> Changes {
 }
 
 fn nearest_within(form: Form, repair: Changes, steps: Int) -> Example {
-  repairer = Repairer(form)
-  var examples = Examples(repairer, steps, 1)
+  conditions = Conditions(form)
+  var examples = Examples(conditions, steps, 1)
   examples.nearest(repair)
 }
 
@@ -47,8 +47,8 @@ test "a large change elsewhere doesn't excuse a group's, and the boxes keep thei
 
 test "an example that uses up the steps leaves the next one its share" {
   form = read_form("p: 545 * a + 181 * b + c + d = 5", "a = 0\nb = 0\nc = 0\nd = 0")
-  repairer = Repairer(form)
-  var examples = Examples(repairer, 600, 2)
+  conditions = Conditions(form)
+  var examples = Examples(conditions, 600, 2)
   expect not examples.nearest(changes_of([(0, 181_093), (1, -545_280)])).is_nearest
   expect examples.nearest(changes_of([(2, 2), (3, 3)])).is_nearest
 }

@@ -1,11 +1,13 @@
+import big { Integer }
 import random
+import ./forms { Check, Form }
 import ./reading { read_form }
 import ./samples
 import ./sweep
 
 pub fn attempt_on(form: Form, boxes: [BoxId]) -> Attempt {
   var budget = Budget(100_000_000)
-  Repairer(form).attempt(boxes, edit budget)
+  attempt(Conditions(form), boxes, edit budget)
 }
 
 fn repaired_amounts(rules: Str, entries: Str, boxes: [BoxId]) -> List<Text>? {
@@ -100,9 +102,9 @@ test "a sweep finds what trying each move finds, or else gives up" {
     form = read_form(rules.join(""), "b0 = {rng.between(-60, 60)}\nb1 = {rng.between(-30, 30)}")
     if form.passes(Map()) { continue }
 
-    repairer = Repairer(form)
+    conditions = Conditions(form)
     var budget = Budget(100_000_000)
-    system = repairer.system_for([0], repairer.affected_by([0]), edit budget)
+    system = conditions.system_for([0], conditions.affected_by([0]), edit budget)
     match sweep.solve(system, 0, edit budget) else continue {
       :solved(values) => {
         move = values[0].to_int() else panic("the form is small")

@@ -7,8 +7,10 @@
 part proofs/search
 
 import ./budget { Budget }
+import ./conditions { CheckId, Conditions, is_failed }
 import ./forms { BoxId, Changes, Form, is_sound, may_blame, spares_verified }
-import ./repair { CheckId, Repairer, is_failed }
+import ./recheck
+import ./repair
 
 // The search goes one call deeper for each box.
 pub type BoxCount = Int where 1 <= it <= 1000
@@ -80,7 +82,7 @@ type Stop { ending: Ending }
 
 type Search {
   form: read Form,
-  repairer: read Repairer,
+  conditions: read Conditions,
   limits: Limits,
   budget: Budget,
   size: BoxCount = 1,
@@ -91,15 +93,15 @@ type Search {
   passed_over: Set<BoxId> = Set(),
   repairs: List<Changes> = [],
 }
-  claim @repairer.form == @form
+  claim @conditions.form == @form
   claim needs_at_least(@form, @size)
   claim are_sets_of(@form, @size, @repairs)
   claim every conflict in @conflicts { is_conflict(@form, conflict) }
   claim @size <= @limits.max_boxes and @repairs.size <= @limits.max_sets
 
-pub fn find_smallest(form: Form, repairer: Repairer, limits: Limits) -> Outcome {
-  require not repairer.failed_checks.is_empty()
-  proved require repairer.form == form
+pub fn find_smallest(form: Form, conditions: Conditions, limits: Limits) -> Outcome {
+  require not conditions.failed_checks.is_empty()
+  proved require conditions.form == form
   claim result.is_true(form)
 
   // It keeps to its limits, and doesn't stop short of them.
@@ -121,10 +123,10 @@ pub fn find_smallest(form: Form, repairer: Repairer, limits: Limits) -> Outcome 
   prove every changes: Changes {
     if is_sound(form, changes) { changes.size >= 1 }
   } by {
-    repairer.failure_blocks(repairer.failed_checks[0])
+    conditions.failure_blocks(conditions.failed_checks[0])
   }
 
-  var search = Search { form, repairer, limits, budget: Budget(limits.max_steps) }
+  var search = Search { form, conditions, limits, budget: Budget(limits.max_steps) }
   var ending = search.run() catch e {
     match e {
       Stop(stop) => stop.ending
@@ -134,7 +136,7 @@ pub fn find_smallest(form: Form, repairer: Repairer, limits: Limits) -> Outcome 
 
   if ending is :unfinished(_)
       and search.repairs.is_empty()
-      and find_contradiction(form, repairer, limits.max_steps) is some(checks) {
+      and find_contradiction(form, conditions, limits.max_steps) is some(checks) {
     ending = :impossible(checks)
   }
 
@@ -147,8 +149,8 @@ pub fn find_smallest(form: Form, repairer: Repairer, limits: Limits) -> Outcome 
 
 // Returns checks that can't all pass, whatever the unverified boxes hold, if these steps can show
 // that. They're its own, since a search of such a form can spend any number on ever larger sets.
-fn find_contradiction(form: Form, repairer: Repairer, steps: Count) -> List<CheckId>? {
-  proved require repairer.form == form
+fn find_contradiction(form: Form, conditions: Conditions, steps: Count) -> List<CheckId>? {
+  proved require conditions.form == form
   claim if result is some(checks) { cannot_all_pass(form, checks) }
   claim if result is not none { Budget.spend never failed }
 
@@ -159,7 +161,7 @@ fn find_contradiction(form: Form, repairer: Repairer, steps: Count) -> List<Chec
   }
 
   var budget = Budget(steps)
-  attempt = repairer.attempt(unverified, edit budget) catch _ { return none }
+  attempt = repair.attempt(conditions, unverified, edit budget) catch _ { return none }
   match attempt {
     :blocked(checks) => checks
     :repaired(_) => none
@@ -172,8 +174,8 @@ fn Search.run(edit self) -> Ending {
   claim if succeeds { @may_stop(result) }
   claim if fails Stop(stop) { @may_stop(stop.ending) }
 
-  for check in @repairer.failed_checks {
-    proof @repairer.failure_blocks(check)
+  for check in @conditions.failed_checks {
+    proof @conditions.failure_blocks(check)
     @learn_conflict([check])
   }
 
@@ -194,7 +196,7 @@ fn Search.can_blame(self, box: BoxId) -> Bool { not @form.entries[box].is_verifi
 // These checks can't pass by changing the chosen boxes, so a repair has to change another of
 // theirs.
 fn Search.learn_conflict(edit self, checks: [CheckId]) {
-  proved require @repairer.is_blocked(@chosen, checks)
+  proved require @conditions.is_blocked(@chosen, checks)
   claim if succeeds { @misses_a_conflict() }
   claim if fails Stop(stop) { @may_stop(stop.ending) }
 
@@ -203,13 +205,13 @@ fn Search.learn_conflict(edit self, checks: [CheckId]) {
     invariant every box in conflict { may_blame(@form, box) and not @chosen.has(box) }
     invariant every earlier in checks[..done] {
       every box: BoxId {
-        if @repairer.involves(earlier, box) and may_blame(@form, box) and not @chosen.has(box) {
+        if @conditions.involves(earlier, box) and may_blame(@form, box) and not @chosen.has(box) {
           conflict.has(box)
         }
       }
     }
 
-    boxes = @repairer.boxes_in(check)
+    boxes = @conditions.boxes_in(check)
     @budget.spend(boxes.size)
     conflict.extend(boxes.filter(box => @can_blame(box) and not @chosen.has(box)))
   }
@@ -240,7 +242,7 @@ fn Search.extend(edit self) {
 
   @budget.spend(1 + @conflicts.size * @chosen.size)
   if @conflicts.all(conflict => @is_met(conflict)) {
-    match @repairer.attempt(@chosen.sorted(), edit @budget) {
+    match repair.attempt(@conditions, @chosen.sorted(), edit @budget) {
       :repaired(changes) => return @record(changes)
       :blocked(checks) => @learn_conflict(checks)
     }
@@ -306,7 +308,7 @@ fn Search.record(edit self, take changes: Changes) {
   claim if fails Stop(stop) { @may_stop(stop.ending) }
 
   // The solver's values aren't proved. Even a set that's over the limit is reported to exist.
-  if not @repairer.passes(@form, changes) { panic("a repair doesn't pass the checks") }
+  if not recheck.passes(@form, @conditions, changes) { panic("a repair doesn't pass the checks") }
 
   prove is_sound(@form, changes) and changes.size == @size and not is_listed(changes, @repairs)
   prove every wanted: Changes {

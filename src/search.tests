@@ -8,7 +8,7 @@ import ./samples
 const generous = Limits { max_boxes: 10, max_sets: 1000, max_steps: 100_000_000 }
 
 fn search(form: Form, limits: Limits = generous) -> Outcome {
-  find_smallest(form, Repairer(form), limits)
+  find_smallest(form, Conditions(form), limits)
 }
 
 fn Outcome.sets(self) -> List<List<BoxId>> { @repairs.map(changes => changes.keys()) }
@@ -192,7 +192,7 @@ fn is_settled_within(form: Form, steps: Int) -> Bool {
   boxes = List.filled_by(form.entries.size, box => BoxId(box))
   var budget = Budget(steps)
   unverified = boxes.filter(box => not form.entries[box].is_verified)
-  _ = Repairer(form).attempt(unverified, edit budget) catch _ { return false }
+  _ = repair.attempt(Conditions(form), unverified, edit budget) catch _ { return false }
   true
 }
 
