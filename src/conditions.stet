@@ -1,4 +1,6 @@
 // Turns a form's checks into conditions for the solver, and says which boxes each check involves.
+part proofs/conditions
+
 import big { Integer }
 import ./budget { Budget }
 import ./cases { System }
@@ -34,71 +36,8 @@ pub type Conditions {
     every box in boxes { is_indexed(@checks_by_box, box, id) }
   }
 
-spec fn is_indexed(checks_by_box: [List<CheckId>], box: BoxId, id: Int) -> Bool {
-  checks_by_box.get(box) is some(checks) and any each in checks { each == id }
-}
-
-// A check that fails can't pass until one of its boxes changes.
-pub proof fn Conditions.failure_blocks(self, id: CheckId) {
-  require @failed_checks.has(id)
-  claim @is_blocked([], [id])
-
-  prove every changes: Changes {
-    if spares_verified(@form, changes) { @fails_or_strays(changes, id, []) }
-  } by {
-    @holds_within(changes, id, [])
-    still = @moves(changes, [])
-    prove has_moves(still, @form, Map())
-  }
-}
-
 pub spec fn is_failed(form: Form, changes: Changes, id: Int) -> Bool {
   form.checks.get(id) is some(check) and not holds(form, changes, check)
-}
-
-spec fn stands_for(unknowns: Unknowns, condition: Condition, form: Form, check: Check) -> Bool {
-  every changes: Changes {
-    every point: Point {
-      if unknowns.describe(point, form, changes) {
-        condition.holds_at(point) == holds(form, changes, check)
-      }
-    }
-  }
-}
-
-// How far each unknown moves when just the changes to these boxes are made.
-spec fn Conditions.moves(self, changes: Changes, boxes: [BoxId]) -> Point {
-  opaque
-
-  claim @unknowns.move_only(result, boxes)
-  claim every box, entry in @form.entries {
-    if boxes.has(box) {
-      result.at(box) == amount_after(@form, changes, box) - entry.amount
-    }
-  }
-
-  values = range_list(0, @form.entries.size).map(box => {
-    if boxes.has(BoxId(box)) {
-      amount_after(@form, changes, BoxId(box)) - @form.entries[box].amount
-    } else {
-      0
-    }
-  })
-
-  proof @unknowns.completes(Point { values }, @unknowns.derived.size)
-  @unknowns.completed(Point { values }, @unknowns.derived.size)
-}
-
-// If changes pass a check and alter none of its boxes but these, those changes alone pass it too.
-proof fn Conditions.holds_within(self, changes: Changes, id: CheckId, boxes: [BoxId]) {
-  require id < @by_check.size and spares_verified(@form, changes)
-  claim @fails_or_strays(changes, id, boxes) or @by_check[id].holds_at(@moves(changes, boxes))
-
-  if not @fails_or_strays(changes, id, boxes) {
-    (all, part) = (@moves(changes, changes.keys()), @moves(changes, boxes))
-    prove has_moves(all, @form, changes)
-    @unknowns.sum_agrees(@by_check[id].sum, @boxes_by_check[id], all, part)
-  }
 }
 
 // The box may make a difference to the check.
@@ -117,6 +56,15 @@ pub spec fn Conditions.is_blocked(self, boxes: [BoxId], checks: [CheckId]) -> Bo
   every changes: Changes {
     if spares_verified(@form, changes) {
       any check in checks { @fails_or_strays(changes, check, boxes) }
+    }
+  }
+}
+
+// The system is true of the form while only `boxes` move.
+pub spec fn Conditions.is_system_for(self, system: System, boxes: [BoxId]) -> Bool {
+  (every condition in system.conditions { @is_narrowed(condition, boxes) }) and every point: Point {
+    if @unknowns.move_only(point, boxes) {
+      every each in system.derived { each.holds_at(point) }
     }
   }
 }
@@ -195,65 +143,6 @@ pub fn Conditions.affected_by(self, boxes: [BoxId]) -> Set<CheckId> {
   affected
 }
 
-// A check that passes goes on passing until one of its boxes changes.
-pub proof fn Conditions.still_holds(self, changes: Changes, id: CheckId) {
-  require id < @form.checks.size and not @failed_checks.has(id)
-  require every box, _ in changes { not @involves(id, box) }
-  claim holds(@form, changes, @form.checks[id])
-
-  (moved, still) = (@moves(changes, changes.keys()), @moves(changes, []))
-  prove has_moves(moved, @form, changes) and has_moves(still, @form, Map())
-  @unknowns.sum_agrees(@by_check[id].sum, @boxes_by_check[id], moved, still)
-}
-
-// A contradiction in what these boxes have to satisfy means that no values for them pass its
-// checks.
-pub proof fn Conditions.contradiction_blocks(
-  self,
-  system: System,
-  boxes: [BoxId],
-  checks: [CheckId],
-) {
-  require @is_system_for(system, boxes) and system.is_refuted_by(checks)
-  claim @is_blocked(boxes, checks)
-
-  prove every changes: Changes {
-    if spares_verified(@form, changes) {
-      any check in checks { @fails_or_strays(changes, check, boxes) }
-    }
-  } by {
-    waived = other_ids(@by_check.size, checks)
-    trial = Trial { point: @moves(changes, boxes), waived }
-    prove every condition in system.conditions { trial.meets(condition) } by {
-      prove @is_narrowed(condition, boxes)
-      id = condition.origins[0]
-      @holds_within(changes, id, boxes)
-      prove if checks.has(id) { condition.holds_at(trial.point) } else { waived.has(id) }
-    }
-
-    prove system.is_met(trial)
-  }
-}
-
-// The system is true of the form while only `boxes` move.
-pub spec fn Conditions.is_system_for(self, system: System, boxes: [BoxId]) -> Bool {
-  (every condition in system.conditions { @is_narrowed(condition, boxes) }) and every point: Point {
-    if @unknowns.move_only(point, boxes) {
-      every each in system.derived { each.holds_at(point) }
-    }
-  }
-}
-
-// Returns how far each of the changes moves its box.
-pub fn Conditions.distances_of(self, changes: Changes) -> Values {
-  Map.of_pairs(changes.map((box, amount) => (box, amount.sub_int(@amounts[box]))))
-}
-
-// Returns the boxes' values once they have moved this far.
-pub fn Conditions.moved_by(self, boxes: [BoxId], distances: Values) -> Changes {
-  Map.of(boxes, box => (box, (distances.get(box) else Integer.from_int(0)).add_int(@amounts[box])))
-}
-
 // Returns what these boxes' moves have to satisfy to pass these checks, when no other box moves.
 pub fn Conditions.system_for(
   self,
@@ -280,19 +169,12 @@ pub fn Conditions.system_for(
   System { conditions, derived }
 }
 
-spec fn other_ids(count: Int, checks: [CheckId]) -> [Int] {
-  opaque
-
-  claim every id: CheckId { result.has(id) == (id < count and not checks.has(id)) }
-
-  range_list(0, count).filter(id => checks.all(check => check != id))
+// Returns how far each of the changes moves its box.
+pub fn Conditions.distances_of(self, changes: Changes) -> Values {
+  Map.of_pairs(changes.map((box, amount) => (box, amount.sub_int(@amounts[box]))))
 }
 
-// The condition comes from one check, and says the same while only `boxes` move.
-pub spec fn Conditions.is_narrowed(self, condition: Condition, boxes: [BoxId]) -> Bool {
-  condition.origins is [id] and id < @by_check.size and every point: Point {
-    if @unknowns.move_only(point, boxes) {
-      condition.holds_at(point) == @by_check[id].holds_at(point)
-    }
-  }
+// Returns the boxes' values once they have moved this far.
+pub fn Conditions.moved_by(self, boxes: [BoxId], distances: Values) -> Changes {
+  Map.of(boxes, box => (box, (distances.get(box) else Integer.from_int(0)).add_int(@amounts[box])))
 }
