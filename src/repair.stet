@@ -11,6 +11,7 @@ pub type Attempt = repaired(Changes) | blocked(List<CheckId>)
 // A repair has a value for each of `boxes`, in their order, even if that's what was entered. For a
 // single box, that's the nearest value that works.
 pub fn attempt(conditions: Conditions, boxes: [BoxId], edit budget: Budget) -> Attempt {
+  claim if succeeds { Budget.spend never failed }
   claim if succeeds and result is :blocked(checks) { conditions.is_blocked(boxes, checks) }
   claim if succeeds and result is :repaired(changes) {
     changes_just(changes, boxes) and changes.size <= boxes.size
