@@ -2,7 +2,7 @@ import big { Integer }
 import random
 import sim
 import ./every_move { expect_nothing_nearer }
-import ./old_checker { BoxValue, Fault }
+import ./old_checker { BoxValue, Fault, OldChecker }
 import ./reading { read_form }
 import ./samples
 
@@ -114,7 +114,7 @@ test "a single box's example is the nearest, and the larger of two, however few 
 }
 
 test "there are no findings if the old checker objects to the form as entered" {
-  OldChecker.failed_checks.answer_next(:ok(["other"]))
+  OldChecker.failed_checks.answer_next(["other"])
   expect diagnose(read_form("p: a = b", "a = 1\nb = 2"), generous) fails Fault { .. }
 }
 
@@ -123,7 +123,7 @@ test "nor are there if it objects to any example, or leaves one out" {
   var answers = List.filled(3, List<Text>())
   objection = each(0..4)
   if objection < 3 { answers[objection].push("p") } else { answers.truncate(2) }
-  OldChecker.failed_after_each.answer_next(:ok(answers))
+  OldChecker.failed_after_each.answer_next(answers)
   expect diagnose(read_form("p: a = b", "a = 1\nb = 2"), generous) fails Fault { .. }
 }
 
@@ -131,9 +131,9 @@ test "nor are there if it objects to any example, or leaves one out" {
 type DyingChecker { fatal_question: Text }
 
 DyingChecker is OldChecker {
-  fn failed_checks(self, _rules: Str, values: [BoxValue]) -> OldChecker.failed_checks {
+  fn failed_checks(self, _rules: Str, values: [BoxValue]) -> List<Text> {
     if @fatal_question == "form" { panic("the process ended") }
-    :ok(if values[0].amount == values[1].amount { [] } else { ["p"] })
+    if values[0].amount == values[1].amount { [] } else { ["p"] }
   }
 
   fn failed_after_each(
@@ -141,14 +141,14 @@ DyingChecker is OldChecker {
     _rules: Str,
     _values: [BoxValue],
     examples: [List<BoxValue>],
-  ) -> OldChecker.failed_after_each {
+  ) -> List<List<Text>> {
     if @fatal_question == "examples" { panic("the process ended") }
-    :ok(examples.map(_ => List<Text>()))
+    examples.map(_ => List<Text>())
   }
 
-  fn blame(self, _rules: Str, _values: [BoxValue], _verified: [Text]) -> OldChecker.blame {
+  fn blame(self, _rules: Str, _values: [BoxValue], _verified: [Text]) -> List<Text> {
     if @fatal_question == "blame" { panic("the process ended") }
-    :ok(["a"])
+    ["a"]
   }
 }
 

@@ -218,7 +218,7 @@ test "a limit of 0 is refused" with scenarios {
 }
 
 test "nothing is reported if the old checker disagrees" with scenarios {
-  OldChecker.failed_checks.answer_next(:ok([]))
+  OldChecker.failed_checks.answer_next([])
   expect run_on("p: a = b", "a = 1\nb = 2") == CommandResult {
     exit_code: 4,
     stderr: "which-box: the old checker disagrees about which checks fail\n",

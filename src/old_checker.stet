@@ -9,44 +9,30 @@ import ./forms { BoxId, Changes, Form }
 
 pub data BoxValue { name: Text, amount: Integer }
 
+// These block, and don't wait, since the program has nothing else to do meanwhile. That way they
+// all fail alike, and `ask` can handle any of them.
 pub port OldChecker {
-  failed_checks(rules: Str, values: [BoxValue]) within forever
-    -> ok(List<Text>) | failed(glue.LibraryError)
+  failed_checks(rules: Str, values: [BoxValue]) -> List<Text> fails glue.LibraryError
 
   // Each example has new values for some boxes, and gets its own list of failed checks.
-  failed_after_each(rules: Str, values: [BoxValue], examples: [List<BoxValue>]) within forever
-    -> ok(List<List<Text>>) | failed(glue.LibraryError)
+  failed_after_each(rules: Str, values: [BoxValue], examples: [List<BoxValue>]) -> List<List<Text>>
+    fails glue.LibraryError
 
-  blame(rules: Str, values: [BoxValue], verified: [Text]) within forever
-    -> ok(List<Text>) | failed(glue.LibraryError)
-}
-
-// A call panics if Python's process dies. This passes each call on, and turns that into an answer.
-pub data CrashGuard {}
-
-pub CrashGuard is OldChecker {
-  fn failed_checks(self, rules: Str, values: [BoxValue]) -> OldChecker.failed_checks {
-    tasks.isolated(() => OldChecker.failed_checks(rules, values)) catch _ { :malformed }
-  }
-
-  fn failed_after_each(
-    self,
-    rules: Str,
-    values: [BoxValue],
-    examples: [List<BoxValue>],
-  ) -> OldChecker.failed_after_each {
-    tasks.isolated(() => OldChecker.failed_after_each(rules, values, examples)) catch _ {
-      :malformed
-    }
-  }
-
-  fn blame(self, rules: Str, values: [BoxValue], verified: [Text]) -> OldChecker.blame {
-    tasks.isolated(() => OldChecker.blame(rules, values, verified)) catch _ { :malformed }
-  }
+  blame(rules: Str, values: [BoxValue], verified: [Text]) -> List<Text> fails glue.LibraryError
 }
 
 // The old checker broke down, or gave an answer that can't be right.
 pub data Fault { message: Text }
+
+// Makes a call of the port. That panics if Python's process dies, so it gets a task of its own.
+fn ask<Answer: Copy + Owned>(call: concurrent fn() -> Answer fails glue.LibraryError) -> Answer {
+  tasks.isolated(call) catch e {
+    match e {
+      glue.LibraryError(raised) => fail Fault { message: "failed: {raised.message}" }
+      tasks.StopReport(_) => fail Fault { message: "crashed" }
+    }
+  }
+}
 
 // Returns the value of every box once the changes are made.
 pub fn values_after(form: Form, changes: Changes) -> List<BoxValue> {
@@ -66,12 +52,8 @@ pub fn values_after(form: Form, changes: Changes) -> List<BoxValue> {
 
 // Returns the names of the checks that fail once the changes are made.
 pub fn failed_checks(form: Form, changes: Changes) -> List<Text> {
-  match OldChecker.failed_checks(form.rules_text, values_after(form, changes)) {
-    :ok(names) => names
-    :failed(e) => fail Fault { message: "failed: {e.message}" }
-    :malformed => fail Fault { message: "crashed" }
-    :timed_out | :canceled => fail Fault { message: "didn't answer" }
-  }
+  values = values_after(form, changes)
+  ask(() => OldChecker.failed_checks(form.rules_text, values))
 }
 
 // Fails unless the old module agrees with this program about which checks the form fails.
@@ -101,7 +83,7 @@ fn named_values(form: Form, changes: Changes) -> List<BoxValue> {
 // once.
 pub fn confirm(form: Form, examples: [Changes]) {
   claim if succeeds {
-    last OldChecker.failed_after_each(rules, values, sent) returned :ok(answers)
+    last failed_after_each(rules, values, sent) returned answers
       and rules == form.rules_text
       and values == values_after(form, Map())
       and sent.size == examples.size == answers.size
@@ -111,19 +93,22 @@ pub fn confirm(form: Form, examples: [Changes]) {
   }
 
   named = examples.map(changes => named_values(form, changes))
-  answers = match OldChecker.failed_after_each(form.rules_text, values_after(form, Map()), named) {
-    :ok(answers) => answers
-    :failed(e) => fail Fault { message: "failed: {e.message}" }
-    :malformed => fail Fault { message: "crashed" }
-    :timed_out | :canceled => fail Fault { message: "didn't answer" }
-  }
-
+  answers = failed_after_each(form.rules_text, values_after(form, Map()), named)
   if answers.size != examples.size { fail Fault { message: "didn't answer for each example" } }
   for rejected in answers {
     if not rejected.is_empty() {
       fail Fault { message: "rejects values that should pass {rejected.join(", ")}" }
     }
   }
+}
+
+// `confirm`'s claim names this, since it can't look back at a call that another task made.
+fn failed_after_each(
+  rules: Str,
+  values: [BoxValue],
+  examples: [List<BoxValue>],
+) -> List<List<Text>> {
+  ask(() => OldChecker.failed_after_each(rules, values, examples))
 }
 
 // Returns the boxes that the old module blames, in the order that it blames them.
@@ -133,12 +118,8 @@ pub fn blame(form: Form) -> List<BoxId> {
   }
 
   verified = form.entries.filter(entry => entry.is_verified).map(entry => entry.name)
-  names = match OldChecker.blame(form.rules_text, values_after(form, Map()), verified) {
-    :ok(names) => names
-    :failed(e) => fail Fault { message: "failed: {e.message}" }
-    :malformed => fail Fault { message: "crashed" }
-    :timed_out | :canceled => fail Fault { message: "didn't answer" }
-  }
+  values = values_after(form, Map())
+  names = ask(() => OldChecker.blame(form.rules_text, values, verified))
 
   var box_named = Map<Text, BoxId>(), boxes = Set<BoxId>()
   for box, entry in form.entries { box_named[entry.name] = box }

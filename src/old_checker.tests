@@ -68,9 +68,7 @@ test "examples that it's given together get the answers that they'd get in the w
 
     alone = examples.map(changes => failed_checks(form, changes))
     named = examples.map(changes => named_values(form, changes))
-    expect OldChecker.failed_after_each(form.rules_text, values_after(form, Map()), named)
-        is :ok(together)
-      and together == alone
+    expect OldChecker.failed_after_each(form.rules_text, values_after(form, Map()), named) == alone
     passed += alone.count(names => names.is_empty())
   }
 
@@ -85,7 +83,7 @@ test "an exception is reported" {
 }
 
 test "blame for a verified box or an unknown one is refused" {
-  OldChecker.blame.answer_next(:ok([each("a", "z")]))
+  OldChecker.blame.answer_next([each("a", "z")])
   expect blame(read_form("c: a = b", "a = 1 verified\nb = 2")) fails Fault { .. }
 }
 

@@ -66,8 +66,7 @@ fn Reader.boxes_named(self, names: Str) -> List<BoxId> {
 fn Reader.old_blame(self) -> List<BoxId> {
   values = old_checker.values_after(@form, Map())
   verified = @form.entries.filter(entry => entry.is_verified).map(entry => entry.name)
-  :ok(names) = OldChecker.blame(@form.rules_text, values, verified) else panic("the Python failed")
-  names.map(name => @box_named(name))
+  OldChecker.blame(@form.rules_text, values, verified).map(name => @box_named(name))
 }
 
 fn Reader.check_failures(self, lines: [Str]) {
@@ -110,7 +109,7 @@ fn Reader.check_example(edit self, lines: [Str]) -> List<BoxId>? {
     values[box].amount = amount
   }
 
-  expect OldChecker.failed_checks(@form.rules_text, values) is :ok(failed) and failed == []
+  expect OldChecker.failed_checks(@form.rules_text, values) == []
   if heading == "For example:" {
     expect_nothing_nearer(@form, Map.of(boxes, box => (box, values[box].amount)))
     if boxes.size > 1 { @said.add(:nearest_of_several) }
