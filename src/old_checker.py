@@ -24,6 +24,8 @@ def failed_after_each(rules, values, examples):
     for index, check in enumerate(checks):
         if formcheck.failed_checks([check], amounts):
             failing.add(index)
+        # The old module has no public way to list a check's boxes, and it isn't ours to change.
+        # Its private one is what its own blame goes by, and a copy here could drift from that.
         for box in formcheck._boxes(check.left + check.right):
             mentioning[box].add(index)
 

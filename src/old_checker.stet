@@ -34,31 +34,24 @@ fn ask<Answer: Copy + Owned>(call: concurrent fn() -> Answer fails glue.LibraryE
   }
 }
 
-// Returns the value of every box once the changes are made.
-pub fn values_after(form: Form, changes: Changes) -> List<BoxValue> {
+pub fn entered_values(form: Form) -> List<BoxValue> {
   claim result.size == form.entries.size
   claim every box, value in result {
-    value.name == form.entries[box].name
-      and value.amount.value() == forms.amount_after(form, changes, box)
+    value.name == form.entries[box].name and value.amount.value() == form.entries[box].amount
   }
 
-  var values = List<BoxValue>()
-  for box, entry in form.entries {
-    values.push(BoxValue { name: entry.name, amount: form.amount(changes, box) })
-  }
-
-  values
+  form.entries.map(entry => BoxValue { name: entry.name, amount: Integer.from_int(entry.amount) })
 }
 
-// Returns the names of the checks that fail once the changes are made.
-pub fn failed_checks(form: Form, changes: Changes) -> List<Text> {
-  values = values_after(form, changes)
+// Returns the names of the checks that the form fails as it was filled in.
+pub fn failed_checks(form: Form) -> List<Text> {
+  values = entered_values(form)
   ask(() => OldChecker.failed_checks(form.rules_text, values))
 }
 
 // Fails unless the old module agrees with this program about which checks the form fails.
 pub fn cross_check(form: Form) {
-  if failed_checks(form, Map()) != form.failed_checks().map(check => check.name) {
+  if failed_checks(form) != form.failed_checks().map(check => check.name) {
     fail Fault { message: "disagrees about which checks fail" }
   }
 }
@@ -85,7 +78,7 @@ pub fn confirm(form: Form, examples: [Changes]) {
   claim if succeeds {
     last failed_after_each(rules, values, sent) returned answers
       and rules == form.rules_text
-      and values == values_after(form, Map())
+      and values == entered_values(form)
       and sent.size == examples.size == answers.size
       and every index, changes in examples {
         spells_out(sent[index], form, changes) and answers[index].is_empty()
@@ -93,7 +86,7 @@ pub fn confirm(form: Form, examples: [Changes]) {
   }
 
   named = examples.map(changes => named_values(form, changes))
-  answers = failed_after_each(form.rules_text, values_after(form, Map()), named)
+  answers = failed_after_each(form.rules_text, entered_values(form), named)
   if answers.size != examples.size { fail Fault { message: "didn't answer for each example" } }
   for rejected in answers {
     if not rejected.is_empty() {
@@ -118,7 +111,7 @@ pub fn blame(form: Form) -> List<BoxId> {
   }
 
   verified = form.entries.filter(entry => entry.is_verified).map(entry => entry.name)
-  values = values_after(form, Map())
+  values = entered_values(form)
   names = ask(() => OldChecker.blame(form.rules_text, values, verified))
 
   var box_named = Map<Text, BoxId>(), boxes = Set<BoxId>()

@@ -8,6 +8,14 @@ fn blamed_names(rules: Str, entries: Str) -> List<Text> {
   blame(form).map(box => form.entries[box].name)
 }
 
+// Has the old checker work out every check, with the changes written into the form. This is the
+// model for `failed_after_each`, which works out only some.
+fn failed_in_whole_form(form: Form, changes: Changes) -> List<Text> {
+  var values = entered_values(form)
+  for box, amount in changes { values[box].amount = amount }
+  OldChecker.failed_checks(form.rules_text, values)
+}
+
 test "it blames the most-mentioned box, and then does the same with the failures that are left" {
   rules = "p: a = c\nq: b = c\nr: d = e\ns: a = b"
   expect blamed_names(rules, "a = 1\nb = 1\nc = 2\nd = 3\ne = 4") == ["c", "d"]
@@ -17,18 +25,18 @@ test "it blames the most-mentioned box, and then does the same with the failures
 
 test "it fails the same checks as this program does" (sample: samples.Sample) {
   form = sample.form()
-  expect failed_checks(form, Map()) == form.failed_checks().map(check => check.name)
+  expect failed_checks(form) == form.failed_checks().map(check => check.name)
 }
 
 test "it reads the same spacing and comments" {
   form = read_form("\u{feff}# é\r\n\r\n\tc : - 2 * a+007>=b # a = 1\r\nd:-a=-5", "a = 5\nb = -2")
-  expect failed_checks(form, Map()) == ["c"]
+  expect failed_checks(form) == ["c"]
 }
 
 // Rules that only this program could read would be reported as a fault of the old checker's.
 fn expect_refused_or_agreed(rules: Str) {
   form = read_form(rules, "a = 5\nb = -2") catch _ { return }
-  expect failed_checks(form, Map()) == form.failed_checks().map(check => check.name)
+  expect failed_checks(form) == form.failed_checks().map(check => check.name)
 }
 
 test "it can read any rules that this program accepts, with any character added anywhere" {
@@ -48,7 +56,7 @@ test "it can read them with any character repeated many times" {
 test "it's given changed values, of any size" {
   form = read_form("c: a = -9223372036854775807 * b", "a = 0\nb = 1000")
   amount = Integer.from_int(-9223372036854775807).mul_int(1000)
-  expect failed_checks(form, Map.of_pairs([(BoxId(0), amount)])) == []
+  expect failed_in_whole_form(form, Map.of_pairs([(BoxId(0), amount)])) == []
   confirm(form, [Map.of_pairs([(BoxId(0), amount)])])
 }
 
@@ -66,9 +74,9 @@ test "examples that it's given together get the answers that they'd get in the w
       changes
     })
 
-    alone = examples.map(changes => failed_checks(form, changes))
+    alone = examples.map(changes => failed_in_whole_form(form, changes))
     named = examples.map(changes => named_values(form, changes))
-    expect OldChecker.failed_after_each(form.rules_text, values_after(form, Map()), named) == alone
+    expect OldChecker.failed_after_each(form.rules_text, entered_values(form), named) == alone
     passed += alone.count(names => names.is_empty())
   }
 
@@ -77,7 +85,7 @@ test "examples that it's given together get the answers that they'd get in the w
 
 test "an exception is reported" {
   form = Form { entries: [], checks: [], rules_text: "nonsense" }
-  expect failed_checks(form, Map()) fails Fault { .. }
+  expect failed_checks(form) fails Fault { .. }
   expect blame(form) fails Fault { .. }
   expect confirm(form, []) fails Fault { .. }
 }
@@ -107,7 +115,7 @@ test "it works out min, max and percent" {
 
   form =
     with_rules("right: {term} = {value}\nwrong: {value + 1} = {term}", "a = 5\nb = -2\nmin = 3")
-  expect failed_checks(form, Map()) == ["wrong"]
+  expect failed_checks(form) == ["wrong"]
 }
 
 test "it refuses a term that's badly written" {
@@ -124,7 +132,7 @@ test "it refuses a term that's badly written" {
     too_deep[..],
   )
 
-  expect failed_checks(with_rules("c: a = {term}", "a = 1"), Map()) fails Fault { .. }
+  expect failed_checks(with_rules("c: a = {term}", "a = 1")) fails Fault { .. }
 }
 
 test "a check mentions each box in it once, even in the sum that wasn't chosen" {
@@ -140,6 +148,6 @@ test "it works out drawn terms as this program does, however large the values" {
     entries = List.filled_by(3, box => "b{box} = {rng.between(-size, size)}\n").join("") + "x = 0"
     form = read_form("c: x = {samples.random_sum(edit rng, 3, 3)}", entries)
     total = form.total(Map(), form.checks[0].right)
-    expect failed_checks(form, Map.of_pairs([(BoxId(3), total)])) == []
+    expect failed_in_whole_form(form, Map.of_pairs([(BoxId(3), total)])) == []
   }
 }

@@ -35,7 +35,7 @@ type Reader { form: Form, limits: Limits, said: Set<Statement> = Set() }
 pub fn check_report(files: Files, limits: Limits, report: Str) -> Set<Statement> {
   var reader = Reader { form: read_form(files.rules, files.entries), limits }
   if report == "The form passes every check. There is nothing to diagnose.\n" {
-    expect old_checker.failed_checks(reader.form, Map()) == []
+    expect old_checker.failed_checks(reader.form) == []
     return Set.of([Statement.passes])
   }
 
@@ -64,13 +64,13 @@ fn Reader.boxes_named(self, names: Str) -> List<BoxId> {
 
 // Asks the Python itself, since a slip in `old_checker.blame` would be in the report too.
 fn Reader.old_blame(self) -> List<BoxId> {
-  values = old_checker.values_after(@form, Map())
+  values = old_checker.entered_values(@form)
   verified = @form.entries.filter(entry => entry.is_verified).map(entry => entry.name)
   OldChecker.blame(@form.rules_text, values, verified).map(name => @box_named(name))
 }
 
 fn Reader.check_failures(self, lines: [Str]) {
-  failed = old_checker.failed_checks(@form, Map())
+  failed = old_checker.failed_checks(@form)
   checks = counted(@form.checks.size, "check", "checks")
   var expected: List<Text> = ["The form fails {failed.size} of {checks}:"]
   for index, rule in @form.rules_text.lines() {
