@@ -6,14 +6,18 @@ import ./read_back
 import ./samples
 import ./typos
 
-// Runs the command on a machine that has these two files.
-fn run_on(rules: Str, form: Str, arguments: Str = "rules form") -> CommandResult {
+// Runs the command on a machine that has these files, each a name and its text.
+pub fn run_with_files(files: [(Str, Str)], arguments: Str) -> CommandResult {
   var outcome = CommandResult {}
-  scenarios.run(main, autostart: false, files: [("rules", rules), ("form", form)], () => {
+  scenarios.run(main, autostart: false, files: files.map(x => (x.0, x.1.bytes)), () => {
     outcome = run_command(arguments)
   })
 
   outcome
+}
+
+pub fn run_on(rules: Str, form: Str, arguments: Str = "rules form") -> CommandResult {
+  run_with_files([("rules", rules), ("form", form)], arguments)
 }
 
 test "a form that passes gets no diagnosis" with scenarios {
@@ -212,42 +216,11 @@ test "an empty blame needs no search, so it doesn't leave a complete report unfi
   expect outcome.exit_code == 1
 }
 
-test "a limit of 0 is refused" with scenarios {
-  option = each("--max-boxes", "--max-sets", "--max-steps")
-  expect run_on("c: a = 1", "a = 1", "rules form {option} 0").exit_code == 2
-}
-
 test "nothing is reported if the old checker disagrees" with scenarios {
   OldChecker.failed_checks.answer_next([])
   expect run_on("p: a = b", "a = 1\nb = 2") == CommandResult {
     exit_code: 4,
     stderr: "which-box: the old checker disagrees about which checks fail\n",
-  }
-}
-
-test "bad input is refused, with its file and line" with scenarios {
-  (rules, form, arguments, message) = each(
-    ("c: a = b", "a = 1", "rules form", "rules:1: the form has no box named b"),
-    ("c: a = 1", "\na = x", "rules form", "form:2: expected a whole number"),
-    ("c: a = 1", "a = 1", "rules missing", "missing: no such file or folder"),
-  )
-
-  expect run_on(rules, form, arguments)
-    == CommandResult { exit_code: 2, stderr: "which-box: {message}\n" }
-}
-
-test "a rules file whose lines end in CR isn't taken for one long comment" with scenarios {
-  expect run_on("# Rules\rc: a = 1\r", "a = 2") == CommandResult {
-    exit_code: 2,
-    stderr: "which-box: rules:1: a line has to end with LF or CR LF, not U+000D\n",
-  }
-}
-
-test "a byte-order mark from joining two rules files is refused with its line" with scenarios {
-  second = each("# More rules\nd: a = 1\n", "d: a = 1\n")
-  expect run_on("\u{feff}c: a >= 0\n\u{feff}{second}", "a = 1") == CommandResult {
-    exit_code: 2,
-    stderr: "which-box: rules:2: remove the invisible character U+FEFF\n",
   }
 }
 
@@ -369,27 +342,6 @@ test "it's unfinished if only a set beyond its limit works" with scenarios {
 
   expect run_on(tips_rules, tips_form, "rules form --max-boxes 1")
     == CommandResult { exit_code: 3, stdout }
-}
-
-test "rules with no checks are refused, by the name that they were given" with scenarios {
-  name = each("rules", "2026.rules", "./rules")
-  rules = each("", "# Checks for 2026\n\n  # w2: wages = 52000\n", "\u{feff}", " \t\r\n")
-  path = name.trim_prefix("./")
-  scenarios.run(main, autostart: false, files: [(path, rules), ("form", "wages = 25000\n")], () => {
-    expect run_command("{name} form")
-      == CommandResult { exit_code: 2, stderr: "which-box: {name}: there are no checks\n" }
-  })
-}
-
-test "any other refusal comes before the one for no checks" with scenarios {
-  (rules, form, arguments, message) = each(
-    ("", "a = x", "rules form", "form:1: expected a whole number"),
-    ("", "a = 1", "rules missing", "missing: no such file or folder"),
-    ("\u{200b}", "a = 1", "rules form", "rules:1: remove the invisible character U+200B"),
-  )
-
-  expect run_on(rules, form, arguments)
-    == CommandResult { exit_code: 2, stderr: "which-box: {message}\n" }
 }
 
 test "the old blame is in the old module's order, and the search's is in the form's"
@@ -611,25 +563,6 @@ test "there is no diagnosis when a verified figure is above its cap" with scenar
 
   expect run_on(rules, "tax = 1800\ncredit = 2500 verified\n")
     == CommandResult { exit_code: 1, stdout }
-}
-
-test "a comma that could be in a number is refused" with scenarios {
-  right = each("min(paid, 10,000)", "min(paid + 10,000)", "max(0,100 - paid)")
-  message = "a number can't have a comma. If this one separates, a blank after the comma mends it"
-  expect run_on("floor: paid >= 0\ncap: allowed = {right}\n", "paid = 5000\nallowed = 0\n")
-    == CommandResult { exit_code: 2, stderr: "which-box: rules:2: {message}\n" }
-}
-
-test "any other comma separates, and a comment can have any" with scenarios {
-  rules = """
-    a: w = min(line1,500)  # not 1,500
-    b: x = max(0, 100 - used)
-    c: y = max(0,1000 - used)
-    d: z = percent(50,used)
-    """
-
-  expect run_on(rules, "line1 = 700\nused = 40\nw = 500\nx = 60\ny = 960\nz = 20\n")
-    == CommandResult { stdout: "The form passes every check. There is nothing to diagnose.\n" }
 }
 
 const sum_rules = "income: total = wages + interest\n"
