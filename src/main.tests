@@ -1,6 +1,7 @@
 // These tests run the real main on a simulated machine.
 import random
 import server/scenarios { CommandResult, run_command }
+import ./known_forms { low_tips, needless_blame, two_mistakes }
 import ./old_checker { OldChecker }
 import ./read_back
 import ./samples
@@ -102,8 +103,8 @@ test "all that a report says is true, and the old checker accepts the printed va
 
   // Drawn forms seldom get a needless blame, or run out of steps between two sets.
   tied = samples.Files {
-    rules: "p: a + b >= 1\nq: a + c >= 1\nr: b >= 1\ns: c >= 1\nt: d = e",
-    entries: "a = 0\nb = 0\nc = 0\nd = 1\ne = 2",
+    rules: needless_blame.rules + "t: d = e",
+    entries: needless_blame.entries + "d = 1\ne = 2",
   }
 
   for max_steps in 1..200 by 5 {
@@ -153,7 +154,7 @@ test "at any --max-steps, an example is the nearest or says that it may not be" 
 }
 
 test "a box that the old checker needn't have blamed keeps its entry" with scenarios {
-  outcome = run_on("p: a + b >= 1\nq: a + c >= 1\nr: b >= 1\ns: c >= 1", "a = 0\nb = 0\nc = 0")
+  outcome = run_on(needless_blame.rules, needless_blame.entries)
 
   expect outcome.stdout.contains("  Blame a, b, c. For example:\n    a = 0  # as entered\n")
   expect outcome.stdout.contains("  Blame b, c. For example:\n")
@@ -190,8 +191,7 @@ test "a search that stops at any limit is labeled, with what it knows" with scen
     ),
   )
 
-  outcome =
-    run_on("p: a = b\nq: c = d", "a = 1\nb = 2\nc = 3\nd = 4", "rules form {option} {value}")
+  outcome = run_on(two_mistakes.rules, two_mistakes.entries, "rules form {option} {value}")
   expect outcome.exit_code == 3 and not outcome.stdout.contains("Complete")
   expect outcome.stdout.ends_with("  UNFINISHED: the search stopped at {option}.\n  {known}\n")
 }
@@ -318,10 +318,6 @@ test "it's unfinished if there are too few steps to show that nothing works" wit
     == CommandResult { exit_code: 3, stdout }
 }
 
-// Both boxes have to rise, and they can share the rise in many ways.
-const tips_rules = "income: total = wages + tips\nw2: wages >= 50000\ntip_log: tips >= 1000\n"
-const tips_form = "wages = 49000\ntips = 900\ntotal = 53500 verified\n"
-
 test "it's unfinished if only a set beyond its limit works" with scenarios {
   stdout = """
     The form fails 3 of 3 checks:
@@ -340,7 +336,7 @@ test "it's unfinished if only a set beyond its limit works" with scenarios {
 
     """
 
-  expect run_on(tips_rules, tips_form, "rules form --max-boxes 1")
+  expect run_on(low_tips.rules, low_tips.entries, "rules form --max-boxes 1")
     == CommandResult { exit_code: 3, stdout }
 }
 
@@ -391,7 +387,7 @@ test "the old blame's example is as near its entries as the search's" with scena
 
     """
 
-  expect run_on(tips_rules, tips_form) == CommandResult { exit_code: 1, stdout }
+  expect run_on(low_tips.rules, low_tips.entries) == CommandResult { exit_code: 1, stdout }
 }
 
 test "a typo in a line that feeds a max is found, though it moves the max to its other sum"
@@ -719,15 +715,15 @@ test "nor is it the only set if the steps ran out before a second was found" wit
 
     """
 
-  expect run_likeliest("p: a = b\nq: c = d", "a = 1\nb = 2\nc = 3\nd = 4", "--max-steps 70")
+  expect run_likeliest(two_mistakes.rules, two_mistakes.entries, "--max-steps 70")
     == CommandResult { exit_code: 3, stdout }
 }
 
 // Only the old checker blames `a`, which is in so many checks that its values take more steps.
 const costly_blame = samples.Files {
-  rules: "p: a + b >= 1\nq: a + c >= 1\nr: b >= 1\ns: c >= 1\n"
+  rules: needless_blame.rules
     + List.filled_by(20, index => "t{index}: a <= {index + 5}\n").join(""),
-  entries: "a = 0\nb = 0\nc = 0\n",
+  entries: needless_blame.entries,
 }
 
 test "--likeliest says why it exits with 3 if only the old blame's search is unfinished"
@@ -874,11 +870,11 @@ test "raising --max-sets doesn't make the examples worse" with scenarios {
 
 test "an example that ran out of steps says that nearer values may work" with scenarios {
   heading = "Blame wages, tips. For example, though nearer values may work:\n"
-  full = run_on(tips_rules, tips_form, "rules form --max-steps 100")
+  full = run_on(low_tips.rules, low_tips.entries, "rules form --max-steps 100")
   expect full.stdout.count("  {heading}") == 2
   expect full.exit_code == 1 and not full.stdout.contains("UNFINISHED")
 
-  short = run_likeliest(tips_rules, tips_form, "--max-steps 100")
+  short = run_likeliest(low_tips.rules, low_tips.entries, "--max-steps 100")
   expect short.stdout.starts_with(heading) and short.stdout.ends_with("The only set this small.\n")
   expect short.exit_code == 1
 }

@@ -2,6 +2,7 @@ import big { Integer }
 import random
 import ./forms { Relation }
 import ./every_subset { smallest_sets, solver_can_repair }
+import ./known_forms { two_mistakes }
 import ./reading { read_form }
 import ./samples
 
@@ -147,16 +148,11 @@ test "on a payslip with rates and typos, it finds what working out each payslip 
   }
 }
 
-// One of the first two boxes is wrong, and so is one of the last two.
-fn two_mistakes() -> Form {
-  read_form("p: a = b\nq: c = d", "a = 1\nb = 2\nc = 3\nd = 4")
-}
-
 test "with any number of steps, it's either complete or says that it isn't" {
   all_sets: List<List<BoxId>> = [[0, 2], [0, 3], [1, 2], [1, 3]]
   var seen_sizes = Set<Int>()
   for max_steps in 1..300 {
-    outcome = search(two_mistakes(), Limits { ..generous, max_steps })
+    outcome = search(two_mistakes.form(), Limits { ..generous, max_steps })
     expect outcome.sets().all(boxes => all_sets.has(boxes))
     expect outcome.ending
       == if outcome.sets() == all_sets { :complete } else { :unfinished(:steps) }
@@ -167,14 +163,14 @@ test "with any number of steps, it's either complete or says that it isn't" {
 }
 
 test "it's unfinished only if there are more sets than were asked for" {
-  expect search(two_mistakes(), Limits { ..generous, max_sets: 4 }).ending == :complete
-  outcome = search(two_mistakes(), Limits { ..generous, max_sets: 3 })
+  expect search(two_mistakes.form(), Limits { ..generous, max_sets: 4 }).ending == :complete
+  outcome = search(two_mistakes.form(), Limits { ..generous, max_sets: 3 })
   expect outcome.ending == :unfinished(:sets) and outcome.repairs.size == 3
 }
 
 test "it's unfinished if it needs more boxes than were allowed" {
-  expect search(two_mistakes(), Limits { ..generous, max_boxes: 2 }).ending == :complete
-  expect search(two_mistakes(), Limits { ..generous, max_boxes: 1 })
+  expect search(two_mistakes.form(), Limits { ..generous, max_boxes: 2 }).ending == :complete
+  expect search(two_mistakes.form(), Limits { ..generous, max_boxes: 1 })
     == Outcome { size: 1, repairs: [], ending: :unfinished(:boxes) }
 }
 
