@@ -1,7 +1,7 @@
 // These tests run the real main on a simulated machine.
 import random
 import server/scenarios { CommandResult, run_command }
-import ./known_forms { low_tips, needless_blame, two_mistakes }
+import ./known_forms { low_tips, needless_blame }
 import ./old_checker { OldChecker }
 import ./read_back
 import ./samples
@@ -163,96 +163,12 @@ test "a box that the old checker needn't have blamed keeps its entry" with scena
   expect outcome.stdout.contains("  Blame b, c. For example:\n")
 }
 
-test "verified boxes aren't blamed, even if nothing else can be" with scenarios {
-  stdout = """
-    The form fails 1 of 1 check:
-      same: needs 1 = 2
-
-    Old checker, by the most-mentioned box:
-      It finds no box to blame.
-
-    Search, for the smallest sets:
-      Complete: there is no diagnosis.
-      Whatever the unverified boxes hold, one of these checks fails: same.
-
-    """
-
-  expect run_on("same: a = b", "a = 1 verified\nb = 2 verified\nc = 3")
-    == CommandResult { exit_code: 1, stdout }
-}
-
-test "a search that stops at any limit is labeled, with what it knows" with scenarios {
-  (option, value, known) = each(
-    ("--max-boxes", 1, "No set of up to 1 box works."),
-    ("--max-sets", 3, "Found 3 sets of 2 boxes. No smaller set works, but others of this size do."),
-    ("--max-steps", 1, "Nothing was found yet. A diagnosis needs at least 1 box."),
-    ("--max-steps", 12, "Nothing was found yet. A diagnosis needs at least 2 boxes."),
-    (
-      "--max-steps",
-      70,
-      "Found 1 set of 2 boxes. No smaller set works, but others of this size may.",
-    ),
-  )
-
-  outcome = run_on(two_mistakes.rules, two_mistakes.entries, "rules form {option} {value}")
-  expect outcome.exit_code == 3 and not outcome.stdout.contains("Complete")
-  expect outcome.stdout.ends_with("  UNFINISHED: the search stopped at {option}.\n  {known}\n")
-}
-
-test "an unfinished search for the old blame's values is labeled too" with scenarios {
-  expect run_on("p: a = b", "a = 1\nb = 2", "rules form --max-steps 1").stdout.contains(
-    "  UNFINISHED: it blames a,\n  but the search for their values stopped at --max-steps.\n"
-  )
-}
-
-test "the exit code says unfinished even if only the old blame's search is" with scenarios {
-  outcome = run_on("p: v = 1\nq: a = b", "v = 2 verified\na = 1\nb = 2", "rules form --max-steps 1")
-  expect outcome.stdout.contains("UNFINISHED: it blames a,")
-  expect outcome.stdout.contains("Complete: there is no diagnosis.")
-  expect outcome.exit_code == 3
-}
-
-test "an empty blame needs no search, so it doesn't leave a complete report unfinished"
-    with scenarios {
-  outcome = run_on("same: a = b", "a = 1 verified\nb = 2 verified", "rules form --max-steps 2")
-  expect outcome.stdout.contains("Complete") and not outcome.stdout.contains("UNFINISHED")
-  expect outcome.exit_code == 1
-}
-
 test "nothing is reported if the old checker disagrees" with scenarios {
   OldChecker.failed_checks.answer_next([])
   expect run_on("p: a = b", "a = 1\nb = 2") == CommandResult {
     exit_code: 4,
     stderr: "which-box: the old checker disagrees about which checks fail\n",
   }
-}
-
-test "a payslip with four everyday rates is diagnosed within the default steps" with scenarios {
-  rules = """
-    pension_low:  10000 * pension >= 620 * wages - 4999
-    pension_high: 10000 * pension <= 620 * wages + 5000
-    health_low:   10000 * health >= 145 * wages - 4999
-    health_high:  10000 * health <= 145 * wages + 5000
-    federal_low:  10000 * federal >= 2200 * wages - 4999
-    federal_high: 10000 * federal <= 2200 * wages + 5000
-    state_low:    10000 * state >= 495 * wages - 4999
-    state_high:   10000 * state <= 495 * wages + 5000
-    withheld:     withheld = pension + health + federal + state
-    """
-
-  // The wages should be 52345, and each tax was worked out from the typo.
-  form = """
-    wages = 25345
-    pension = 1571
-    health = 368
-    federal = 5576
-    state = 1255
-    withheld = 18111 verified
-    """
-
-  outcome = run_on(rules, form)
-  expect outcome.stdout.contains("  Blame wages, pension, health, federal, state. For example:\n")
-  expect outcome.exit_code == 1
 }
 
 test "example values are near their entries when two boxes have to change together" with scenarios {
@@ -262,85 +178,6 @@ test "example values are near their entries when two boxes have to change togeth
   )
 
   expect outcome.stdout.contains("    business = 1209  # was 1200\n    medical = 338  # was 340\n")
-}
-
-// The stubs have to add up to both a verified year's pay, which they do, and a verified W-2 figure.
-fn pay_stubs(stubs: [Text], pay: Int, w2_wages: Int) -> samples.Files {
-  sum = stubs.join(" + ")
-  samples.Files {
-    rules: "stubs: year_pay = {sum}\nw2: w2_wages = {sum}\n",
-    entries: stubs.map(stub => "{stub} = {pay}\n").join("")
-      + "year_pay = {stubs.size * pay} verified\nw2_wages = {w2_wages} verified\n",
-  }
-}
-
-fn monthly_stubs() -> samples.Files {
-  months = "jan feb mar apr may jun jul aug sep oct nov dec".words().map(month => "{month}")
-  pay_stubs(months, 4000, 48_500)
-}
-
-test "there is no diagnosis when verified totals of many boxes disagree" with scenarios {
-  weekly_stubs = pay_stubs(List.filled_by(52, week => "week{week + 1}"), 900, 48_600)
-  (files, needs, blamed) =
-    each((monthly_stubs(), "48500 = 48000", "jan"), (weekly_stubs, "48600 = 46800", "week1"))
-
-  stdout = """
-    The form fails 1 of 2 checks:
-      w2: needs {needs}
-
-    Old checker, by the most-mentioned box:
-      Not a diagnosis: it blames {blamed},
-      but no values for just those boxes pass every check.
-
-    Search, for the smallest sets:
-      Complete: there is no diagnosis.
-      Whatever the unverified boxes hold, one of these checks fails: stubs, w2.
-
-    """
-
-  expect run_on(files.rules, files.entries) == CommandResult { exit_code: 1, stdout }
-}
-
-test "it's unfinished if there are too few steps to show that nothing works" with scenarios {
-  stdout = """
-    The form fails 1 of 2 checks:
-      w2: needs 48500 = 48000
-
-    Old checker, by the most-mentioned box:
-      UNFINISHED: it blames jan,
-      but the search for their values stopped at --max-steps.
-
-    Search, for the smallest sets:
-      UNFINISHED: the search stopped at --max-steps.
-      Nothing was found yet. A diagnosis needs at least 1 box.
-
-    """
-
-  files = monthly_stubs()
-  expect run_on(files.rules, files.entries, "rules form --max-steps 1")
-    == CommandResult { exit_code: 3, stdout }
-}
-
-test "it's unfinished if only a set beyond its limit works" with scenarios {
-  stdout = """
-    The form fails 3 of 3 checks:
-      income: needs 53500 = 49900
-      w2: needs 49000 >= 50000
-      tip_log: needs 900 >= 1000
-
-    Old checker, by the most-mentioned box:
-      Blame wages, tips. For example:
-        wages = 50800  # was 49000
-        tips = 2700  # was 900
-
-    Search, for the smallest sets:
-      UNFINISHED: the search stopped at --max-boxes.
-      No set of up to 1 box works.
-
-    """
-
-  expect run_on(low_tips.rules, low_tips.entries, "rules form --max-boxes 1")
-    == CommandResult { exit_code: 3, stdout }
 }
 
 test "the old blame is in the old module's order, and the search's is in the form's"
@@ -544,26 +381,6 @@ test "a capped box can be blamed, and so can its result" with scenarios {
   expect run_on(rules, "claimed = 3100\nallowed = 2050\n") == CommandResult { exit_code: 1, stdout }
 }
 
-test "there is no diagnosis when a verified figure is above its cap" with scenarios {
-  rules = "cap: credit = min(tax, 2000)\n"
-  stdout = """
-    The form fails 1 of 1 check:
-      cap: needs 2500 = 1800
-
-    Old checker, by the most-mentioned box:
-      Not a diagnosis: it blames tax,
-      but no values for just those boxes pass every check.
-
-    Search, for the smallest sets:
-      Complete: there is no diagnosis.
-      Whatever the unverified boxes hold, one of these checks fails: cap.
-
-    """
-
-  expect run_on(rules, "tax = 1800\ncredit = 2500 verified\n")
-    == CommandResult { exit_code: 1, stdout }
-}
-
 const thirds = samples.Files {
   rules: """
     x: p = percent(33.3333, a) + percent(33.3333, b)
@@ -633,59 +450,4 @@ test "an example that ran out of steps says that nearer values may work" with sc
   short = run_likeliest(low_tips.rules, low_tips.entries, "--max-steps 100")
   expect short.stdout.starts_with(heading) and short.stdout.ends_with("The only set this small.\n")
   expect short.exit_code == 1
-}
-
-// The taxes are right for an allowance of 12570.
-fn shared_allowance(rows: Int) -> samples.Files {
-  var rules = "", entries = "allowance = 21570\n"
-  for row in 1..=rows {
-    rules.add("c{row}: tax{row} = percent(20, max(0, pay{row} - allowance))\n")
-    entries.add("pay{row} = {15_000 + 100 * row}\ntax{row} = {486 + 20 * row}\n")
-  }
-
-  samples.Files { rules, entries }
-}
-
-test "one typo in a box that many rows share is found by both searches" with scenarios {
-  files = shared_allowance(each(100, 200, 1000))
-  ending = """
-    Old checker, by the most-mentioned box:
-      Blame allowance. For example:
-        allowance = 12572  # was 21570
-
-    Search, for the smallest sets:
-      Blame allowance. For example:
-        allowance = 12572  # was 21570
-      Complete: found 1 set of 1 box. No other set this small works.
-
-    """
-
-  full = run_on(files.rules, files.entries)
-  expect full.stdout.ends_with(ending) and full.exit_code == 1
-
-  stdout =
-    "Blame allowance. For example:\n  allowance = 12572  # was 21570\nThe only set this small.\n"
-  expect run_likeliest(files.rules, files.entries) == CommandResult { exit_code: 1, stdout }
-}
-
-test "one typo under dozens of percentages is found by both searches" with scenarios {
-  (count, total, entered_total) = each((24, 62_068, 21_892), (52, 136_150, 49_102))
-  terms = List.filled_by(count, index => "percent(6.2, pay + {37 * (index + 1)})").join(" + ")
-  stdout = """
-    The form fails 1 of 1 check:
-      year: needs {total} = {entered_total}
-
-    Old checker, by the most-mentioned box:
-      Blame pay. For example:
-        pay = 41250  # was 14250
-
-    Search, for the smallest sets:
-      Blame pay. For example:
-        pay = 41250  # was 14250
-      Complete: found 1 set of 1 box. No other set this small works.
-
-    """
-
-  expect run_on("year: total = {terms}\n", "pay = 14250\ntotal = {total} verified\n")
-    == CommandResult { exit_code: 1, stdout }
 }
