@@ -6,9 +6,12 @@ import ./samples
 // Runs the command on a machine that has these files, each a name and its text.
 pub fn run_with_files(files: [(Str, Str)], arguments: Str) -> CommandResult {
   var outcome = CommandResult {}
-  scenarios.run(main, autostart: false, files: files.map(x => (x.0, x.1.bytes)), () => {
-    outcome = run_command(arguments)
-  })
+  scenarios.run(
+    main,
+    autostart: false,
+    files: files.map(((name, text)) => (name, text.bytes)),
+    () => { outcome = run_command(arguments) },
+  )
 
   outcome
 }

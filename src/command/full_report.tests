@@ -34,6 +34,27 @@ test "both diagnoses come with values, and ties are listed" with scenarios {
     == CommandResult { exit_code: 1, stdout }
 }
 
+test "an example can be beyond 64 bits" with scenarios {
+  rules = "scale: cents = 100 * dollars\n"
+  form = "cents = 0\ndollars = 9000000000000000000 verified\n"
+  stdout = """
+    The form fails 1 of 1 check:
+      scale: needs 0 = 900000000000000000000
+
+    Old checker, by the most-mentioned box:
+      Blame cents. For example:
+        cents = 900000000000000000000  # was 0
+
+    Search, for the smallest sets:
+      Blame cents. For example:
+        cents = 900000000000000000000  # was 0
+      Complete: found 1 set of 1 box. No other set this small works.
+
+    """
+
+  expect run_on(rules, form) == CommandResult { exit_code: 1, stdout }
+}
+
 const income_rules: [u8] = embed "../../examples/income.rules"
 const typo_form: [u8] = embed "../../examples/typo.form"
 

@@ -85,6 +85,19 @@ test "a slip goes by the entry as it's printed, not as it was written" with scen
   expect run_likeliest("c: a = 15", "a = 005").stdout.contains("  a = 15  # was 5, a slip\n")
 }
 
+test "a slip is missed if it gives a value that works but isn't the nearest" with scenarios {
+  rules = "ss: tax = percent(6.2, pay)\n"
+  form = "tax = 2558\npay = 14260\n"
+  stdout = """
+    Blame tax. For example:
+      tax = 884  # was 2558
+    The likeliest of 2 sets.
+
+    """
+
+  expect run_likeliest(rules, form) == CommandResult { exit_code: 1, stdout }
+}
+
 test "a set that ties with none is called the only one, and just its slips are marked"
     with scenarios {
   rules = """

@@ -87,6 +87,47 @@ test "the old blame's example is as near its entries as the search's" with scena
   expect run_on(low_tips.rules, low_tips.entries) == CommandResult { exit_code: 1, stdout }
 }
 
+test "boxes that no check ties together are brought near their entries as separate groups"
+    with scenarios {
+  rules = """
+    income: total = wages + tips
+    w2: wages >= 50000
+    tip_log: tips >= 1000
+    paid: gifts + dues = 310
+    receipt: gifts >= 201
+    card: dues >= 101
+    """
+
+  form = "wages = 49000\ntips = 900\ntotal = 53500 verified\ngifts = 200\ndues = 100\n"
+  stdout = """
+    The form fails 6 of 6 checks:
+      income: needs 53500 = 49900
+      w2: needs 49000 >= 50000
+      tip_log: needs 900 >= 1000
+      paid: needs 300 = 310
+      receipt: needs 200 >= 201
+      card: needs 100 >= 101
+
+    Old checker, by the most-mentioned box:
+      Blame wages, gifts, tips, dues. For example:
+        wages = 50800  # was 49000
+        gifts = 205  # was 200
+        tips = 2700  # was 900
+        dues = 105  # was 100
+
+    Search, for the smallest sets:
+      Blame wages, tips, gifts, dues. For example:
+        wages = 50800  # was 49000
+        tips = 2700  # was 900
+        gifts = 205  # was 200
+        dues = 105  # was 100
+      Complete: found 1 set of 4 boxes. No other set this small works.
+
+    """
+
+  expect run_on(rules, form) == CommandResult { exit_code: 1, stdout }
+}
+
 const thirds = samples.Files {
   rules: """
     x: p = percent(33.3333, a) + percent(33.3333, b)
@@ -156,6 +197,20 @@ test "an example that ran out of steps says that nearer values may work" with sc
   short = run_likeliest(low_tips.rules, low_tips.entries, "--max-steps 100")
   expect short.stdout.starts_with(heading) and short.stdout.ends_with("The only set this small.\n")
   expect short.exit_code == 1
+}
+
+test "--likeliest keeps the warning that nearer values may work" with scenarios {
+  form = "wages = 49000\ntips = 900\ntotal = 51000 verified\n"
+  stdout = """
+    Blame wages, tips. For example, though nearer values may work:
+      wages = 50000  # was 49000
+      tips = 1000  # was 900
+    The only set this small.
+
+    """
+
+  expect run_likeliest(low_tips.rules, form, "--max-steps 200")
+    == CommandResult { exit_code: 1, stdout }
 }
 
 test "at any --max-steps, an example is the nearest or says that it may not be" with scenarios {

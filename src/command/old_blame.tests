@@ -38,6 +38,39 @@ test "a box that the old checker needn't have blamed keeps its entry" with scena
   expect outcome.stdout.contains("  Blame b, c. For example:\n")
 }
 
+test "the old blame can have a box that the search's set does without" with scenarios {
+  rules = """
+    first: bonus + wages >= 100
+    second: bonus + tips >= 100
+    w2: wages >= 100
+    tip_log: tips >= 100
+    """
+
+  form = "bonus = 0\nwages = 10\ntips = 20\n"
+  stdout = """
+    The form fails 4 of 4 checks:
+      first: needs 10 >= 100
+      second: needs 20 >= 100
+      w2: needs 10 >= 100
+      tip_log: needs 20 >= 100
+
+    Old checker, by the most-mentioned box:
+      Blame bonus, wages, tips. For example:
+        bonus = 0  # as entered
+        wages = 100  # was 10
+        tips = 100  # was 20
+
+    Search, for the smallest sets:
+      Blame wages, tips. For example:
+        wages = 100  # was 10
+        tips = 100  # was 20
+      Complete: found 1 set of 2 boxes. No other set this small works.
+
+    """
+
+  expect run_on(rules, form) == CommandResult { exit_code: 1, stdout }
+}
+
 test "nothing is reported if the old checker disagrees" with scenarios {
   OldChecker.failed_checks.answer_next([])
   expect run_on("p: a = b", "a = 1\nb = 2") == CommandResult {

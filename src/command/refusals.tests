@@ -13,6 +13,11 @@ test "bad input is refused, with its file and line" with scenarios {
     == CommandResult { exit_code: 2, stderr: "which-box: {message}\n" }
 }
 
+test "a box that's entered twice is refused" with scenarios {
+  expect run_on("w2: wages = 52000\n", "wages = 52000\ntips = 900\nwages = 25000\n")
+    == CommandResult { exit_code: 2, stderr: "which-box: form:3: the box wages is entered twice\n" }
+}
+
 test "a limit of 0 is refused" with scenarios {
   option = each("--max-boxes", "--max-sets", "--max-steps")
   expect run_on("c: a = 1", "a = 1", "rules form {option} 0").exit_code == 2
@@ -52,11 +57,40 @@ test "a byte-order mark from joining two rules files is refused with its line" w
   }
 }
 
+test "byte-order marks at the start, CR LF, comments and a box in no check are accepted"
+    with scenarios {
+  rules = "\u{feff}# Losses\r\n\r\nloss: gain = max(net_gain, -3000)  # capped\r\n"
+  form = "\u{feff}gain = -300\r\nnet_gain = -5400 verified\r\nspare = 7\r\n"
+  stdout = """
+    The form fails 1 of 1 check:
+      loss: needs -300 = -3000
+
+    Old checker, by the most-mentioned box:
+      Blame gain. For example:
+        gain = -3000  # was -300
+
+    Search, for the smallest sets:
+      Blame gain. For example:
+        gain = -3000  # was -300
+      Complete: found 1 set of 1 box. No other set this small works.
+
+    """
+
+  expect run_on(rules, form) == CommandResult { exit_code: 1, stdout }
+}
+
+const comma_message =
+  "a number can't have a comma. If this one separates, a blank after the comma mends it"
+
 test "a comma that could be in a number is refused" with scenarios {
   right = each("min(paid, 10,000)", "min(paid + 10,000)", "max(0,100 - paid)")
-  message = "a number can't have a comma. If this one separates, a blank after the comma mends it"
   expect run_on("floor: paid >= 0\ncap: allowed = {right}\n", "paid = 5000\nallowed = 0\n")
-    == CommandResult { exit_code: 2, stderr: "which-box: rules:2: {message}\n" }
+    == CommandResult { exit_code: 2, stderr: "which-box: rules:2: {comma_message}\n" }
+}
+
+test "a rate counts as a number before a comma" with scenarios {
+  expect run_on("half: credit = percent(50,100)\n", "credit = 50\n")
+    == CommandResult { exit_code: 2, stderr: "which-box: rules:1: {comma_message}\n" }
 }
 
 test "a comma that can't be in a number separates, and a comment can have any" with scenarios {
