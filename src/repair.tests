@@ -1,16 +1,13 @@
-import big { Integer }
-import random
 import ./forms { Check, Form }
 import ./reading { read_form }
 import ./samples
-import ./sweep
 
 pub fn attempt_on(form: Form, boxes: [BoxId]) -> Attempt {
   var budget = Budget(100_000_000)
   attempt(Conditions(form), boxes, edit budget)
 }
 
-fn repaired_amounts(rules: Str, entries: Str, boxes: [BoxId]) -> List<Text>? {
+pub fn repaired_amounts(rules: Str, entries: Str, boxes: [BoxId]) -> List<Text>? {
   :repaired(changes) = attempt_on(read_form(rules, entries), boxes) else return none
   changes.values().map(amount => amount.text())
 }
@@ -74,70 +71,4 @@ test "a single box gets the nearest value in any range, and the larger of two th
   expect repaired_amounts(apart, "a = 500", [0]) == ["600"]
   expect repaired_amounts("c: min(a - 500, 500 - a) <= -100", "a = 500", [0]) == ["600"]
   expect repaired_amounts("{apart}\nd: a <= 599", "a = 500", [0]) == ["400"]
-}
-
-fn moved(form: Form, move: Int) -> Changes {
-  Map.of_pairs([(BoxId(0), Integer.from_int(form.entries[0].amount + move))])
-}
-
-// Tries each move of box 0 of up to 200, outward and the larger first, without the solver.
-fn nearest_small_move(form: Form) -> Int? {
-  for size in 0..=200 {
-    for move in [size, -size] {
-      if form.passes(moved(form, move)) { return move }
-    }
-  }
-
-  none
-}
-
-test "a sweep finds what trying each move finds, or else gives up" {
-  var rng = random.new(1), solved = 0, blocked = 0
-  for _ in 0..1500 {
-    rules = List.filled_by(rng.between(1, 3), index => {
-      symbol = ["=", "<=", ">="][rng.below(3)]
-      "c{index}: {samples.random_sum(edit rng, 2, 3)} {symbol} {samples.random_sum(edit rng, 2, 2)}\n"
-    })
-
-    form = read_form(rules.join(""), "b0 = {rng.between(-60, 60)}\nb1 = {rng.between(-30, 30)}")
-    if form.passes(Map()) { continue }
-
-    conditions = Conditions(form)
-    var budget = Budget(100_000_000)
-    system = conditions.system_for([0], conditions.affected_by([0]), edit budget)
-    match sweep.solve(system, 0, edit budget) else continue {
-      :solved(values) => {
-        move = values[0].to_int() else panic("the form is small")
-        expect form.passes(moved(form, move))
-        expect nearest_small_move(form) == if move.abs() <= 200 { move } else { none }
-        solved += 1
-      }
-      :contradiction(checks) => {
-        expect nearest_small_move(Form { ..form, checks: checks.map(id => form.checks[id]) })
-          is none
-        blocked += 1
-      }
-    }
-  }
-
-  expect solved > 300 and blocked > 300
-}
-
-// These always pass, and have enough terms for a sweep.
-fn idle_checks() -> Text {
-  List.filled_by(nearest.few_derived, index => "idle{index}: max(a, {index}) >= 0\n").join("")
-}
-
-test "a sweep gives the larger of two values that are as near" {
-  apart = "{idle_checks()}c: max(a - 500, 500 - a) >= 100"
-  expect repaired_amounts(apart, "a = 499", [0]) == ["400"]
-  expect repaired_amounts(apart, "a = 500", [0]) == ["600"]
-}
-
-test "the solver settles what a sweep gives up on" {
-  odd_and_even = "odd: a = 2 * percent(50, a - 1) + 1\neven: a = 2 * percent(50, a)\n"
-  expect attempt_on(read_form(odd_and_even + idle_checks(), "a = 5"), [0]) == :blocked([0, 1])
-
-  millions = "c: a = 1000000 * percent(0.0001, a)\nd: a = 2 * percent(50, a)\n"
-  expect repaired_amounts(millions + idle_checks(), "a = 7400001", [0]) == ["7000000"]
 }
