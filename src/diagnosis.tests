@@ -72,8 +72,7 @@ test "the old blame's example is just as near when it has several boxes" {
 test "examples are as near with min, max and percent" {
   var rng = random.new(3), of_several_boxes = 0
   for _ in 0..500 {
-    files = samples.files_with_terms(edit rng, 3)
-    form = read_form(files.rules, files.entries)
+    form = samples.files_with_terms(edit rng, 3).form()
     findings = diagnose(form, Limits { ..generous, max_steps: 10_000_000 }) else continue
     for example in findings.all_examples() {
       expect_nothing_nearer(form, example.changes)
@@ -97,8 +96,7 @@ fn nearest_value(form: Form, box: BoxId) -> Changes {
 test "a single box's example is the nearest, and the larger of two, however few the steps" {
   var rng = random.new(4), shown = 0, unfinished = 0
   for _ in 0..1500 {
-    files = samples.files_with_terms(edit rng, 2)
-    form = read_form(files.rules, files.entries)
+    form = samples.files_with_terms(edit rng, 2).form()
     max_steps = rng.between(1, 10.pow(rng.between(2, 4)))
     findings = diagnose(form, Limits { ..generous, max_steps }) else continue
     for example in findings.all_examples() {

@@ -63,8 +63,7 @@ test "it's given changed values, of any size" {
 test "examples that it's given together get the answers that they'd get in the whole form" {
   var rng = random.new(2), passed = 0
   for _ in 0..300 {
-    files = samples.files_with_terms(edit rng, 6)
-    form = read_form(files.rules, files.entries)
+    form = samples.files_with_terms(edit rng, 6).form()
     examples = List.filled_by(10, _ => {
       var changes = Changes()
       for _ in 0..rng.below(3) {
@@ -145,8 +144,8 @@ test "it works out drawn terms as this program does, however large the values" {
   var rng = random.new(1)
   for _ in 0..500 {
     size = 10.pow(rng.between(1, 18))
-    entries = List.filled_by(3, box => "b{box} = {rng.between(-size, size)}\n").join("") + "x = 0"
-    form = read_form("c: x = {samples.random_sum(edit rng, 3, 3)}", entries)
+    entries = List.filled_by(3, box => samples.entry_line(box, rng.between(-size, size))).join("")
+    form = read_form("c: x = {samples.random_sum(edit rng, 3, 3)}", entries + "x = 0")
     total = form.total(Map(), form.checks[0].right)
     expect failed_in_whole_form(form, Map.of_pairs([(BoxId(3), total)])) == []
   }

@@ -1,4 +1,4 @@
-import ./forms { Check, Form }
+import ./forms { Form }
 import ./reading { read_form }
 import ./samples
 
@@ -42,27 +42,12 @@ test "a repair passes, and has just the boxes that were asked for" (
   }
 }
 
-// Says that box 0 is 2,000, or else half of box 1 if that's smaller.
-fn capped_half(entries: Str) -> Form {
-  half = forms.Term {
-    factor: 1,
-    operand: :percent(500_000, [forms.Term { factor: 1, operand: :box(1) }]),
-  }
-
-  right = forms.Term {
-    factor: 1,
-    operand: :smaller([half], [forms.Term { factor: 2000, operand: :one }]),
-  }
-
-  form = read_form("c: credit = 0", entries)
-  Form { ..form, checks: [Check { ..form.checks[0], right: [right] }] }
-}
-
 test "a repair may move a min to its other sum" {
-  form = capped_half("credit = 700\ntax = 9000")
+  rules = "c: credit = min(percent(50, tax), 2000)"
+  form = read_form(rules, "credit = 700\ntax = 9000")
   expect not form.passes(Map())
   expect attempt_on(form, [1]) is :repaired(changes) and changes[1].to_int() == 1400
-  expect attempt_on(capped_half("credit = 2001\ntax = 9000"), [1]) == :blocked([0])
+  expect attempt_on(read_form(rules, "credit = 2001\ntax = 9000"), [1]) == :blocked([0])
 }
 
 test "a single box gets the nearest value in any range, and the larger of two that are as near" {

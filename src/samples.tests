@@ -18,12 +18,17 @@ fn signed(number: Int) -> Text {
   if number < 0 { "- {-number}" } else { "+ {number}" }
 }
 
+// Writes a box's line of a form. Box 0 is named b0, and so on.
+pub fn entry_line(box: Int, amount: Int, is_verified: Bool = false) -> Text {
+  "b{box} = {amount}{if is_verified { " verified" } else { "" }}\n"
+}
+
 fn SampleTerm.written(self) -> Text { "{signed(@factor)} * b{@box}" }
 
 pub fn Sample.form(self) -> Form {
   var rules = "", entries = ""
   for box, entry in @entries {
-    entries.add("b{box} = {entry.amount}{if entry.is_verified { " verified" } else { "" }}\n")
+    entries.add(entry_line(box, entry.amount, entry.is_verified))
   }
 
   for index, check in @checks {
@@ -43,7 +48,7 @@ pub fn random_files(edit rng: random.Rng) -> Files {
   var rules = "", entries = ""
   for box in 0..5 {
     amount = rng.between(-3, 3) * if rng.chance(0.15) { 3_000_000_000_000_000_000 } else { 1 }
-    entries.add("b{box} = {amount}{if rng.chance(0.2) { " verified" } else { "" }}\n")
+    entries.add(entry_line(box, amount, is_verified: rng.chance(0.2)))
   }
 
   for index in 0..rng.between(1, 5) {
@@ -80,7 +85,7 @@ fn random_operand(edit rng: random.Rng, boxes: Int, depth: Int) -> Text {
 pub fn files_with_terms(edit rng: random.Rng, boxes: Int) -> Files {
   var rules = "", entries = ""
   for box in 0..boxes {
-    entries.add("b{box} = {rng.between(-3, 3)}{if rng.chance(0.15) { " verified" } else { "" }}\n")
+    entries.add(entry_line(box, rng.between(-3, 3), is_verified: rng.chance(0.15)))
   }
 
   for index in 0..rng.between(1, 3) {
@@ -106,7 +111,7 @@ pub fn nearly_right_files(edit rng: random.Rng, has_own_limits: Bool = false) ->
   var rules = "", entries = ""
   for box, amount in right {
     entered = amount + rng.between(-3, 3)
-    entries.add("b{box} = {entered}\n")
+    entries.add(entry_line(box, entered))
     if has_own_limits and entered < amount { rules.add("own{box}: b{box} >= {entered + 1}\n") }
     if has_own_limits and entered > amount { rules.add("own{box}: b{box} <= {entered - 1}\n") }
   }
@@ -116,7 +121,7 @@ pub fn nearly_right_files(edit rng: random.Rng, has_own_limits: Bool = false) ->
     var sum = "0", total = 0
     for box, amount in right {
       factor = rng.between(-scale, scale)
-      sum.add(" {if factor < 0 { "-" } else { "+" }} {factor.abs()} * b{box}")
+      sum.add(" {signed(factor)} * b{box}")
       total += factor * amount
     }
 

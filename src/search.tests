@@ -33,7 +33,7 @@ fn small_values_repair(form: Form, boxes: [BoxId], low: Int = 0, high: Int = 2) 
 fn random_form(edit rng: random.Rng, box_count: Int, check_count: Int) -> Form {
   var rules = "", entries = ""
   for box in 0..box_count {
-    entries.add("b{box} = {rng.below(3)}{if rng.chance(0.15) { " verified" } else { "" }}\n")
+    entries.add(samples.entry_line(box, rng.below(3), is_verified: rng.chance(0.15)))
     rules.add("low{box}: b{box} >= 0\nhigh{box}: b{box} <= 2\n")
   }
 
@@ -73,8 +73,7 @@ test "it does so with min, max and percent" {
   set_time_limit(120s)
   var rng = random.new(5), sizes = Map<Int, Int>()
   for _ in 0..1000 {
-    files = samples.files_with_terms(edit rng, 3).with_limits()
-    form = read_form(files.rules, files.entries)
+    form = samples.files_with_terms(edit rng, 3).with_limits().form()
     if form.passes(Map()) { continue }
     expected = smallest_sets(form, boxes => small_values_repair(form, boxes, -5, 5))
     expect_exactly(form, expected)
