@@ -1,7 +1,7 @@
-import big { Integer }
 import random
 import sim
-import ./every_move { expect_nothing_nearer }
+import ./every_move { expect_nothing_nearer, nearest_value }
+import ./forms { changes_of }
 import ./old_checker { BoxValue, Fault, OldChecker }
 import ./reading { read_form }
 import ./samples
@@ -11,8 +11,6 @@ const generous = Limits { max_boxes: 10, max_sets: 1000, max_steps: 100_000_000 
 fn findings_for(form: Form, limits: Limits = generous) -> Findings {
   diagnose(form, limits) else panic("the form fails")
 }
-
-fn change(box: BoxId, amount: Int) -> Changes { Map.of_pairs([(box, Integer.from_int(amount))]) }
 
 test "any form gets its findings, and the old blame never beats the search" (
   sample: samples.Sample,
@@ -26,14 +24,15 @@ test "any form gets its findings, and the old blame never beats the search" (
 
 test "the old blame gets values if it has any" {
   findings = findings_for(read_form("p: a = b", "a = 1\nb = 2"))
-  expect findings.old_verdict == :works(Example { changes: change(0, 2), is_nearest: true })
-  expect findings.examples.map(example => example.changes) == [change(0, 2), change(1, 1)]
+  expect findings.old_verdict == :works(Example { changes: changes_of([(0, 2)]), is_nearest: true })
+  expect findings.examples.map(example => example.changes)
+    == [changes_of([(0, 2)]), changes_of([(1, 1)])]
 }
 
 test "the old blame gets none if it would break another check" {
   findings = findings_for(read_form("p: a = b\nq: a <= 1", "a = 1\nb = 2"))
   expect findings.old_blame == [0] and findings.old_verdict == :cannot_work
-  expect findings.examples.map(example => example.changes) == [change(1, 1)]
+  expect findings.examples.map(example => example.changes) == [changes_of([(1, 1)])]
 }
 
 test "running out of steps doesn't count against the old blame" {
@@ -81,16 +80,6 @@ test "examples are as near with min, max and percent" {
   }
 
   expect of_several_boxes > 50
-}
-
-// Tries each value in turn, outward from the entry and the larger first, without the solver.
-fn nearest_value(form: Form, box: BoxId) -> Changes {
-  var move = 0
-  while not form.passes(change(box, form.entries[box].amount + move)) {
-    move = if move > 0 { -move } else { 1 - move }
-  }
-
-  change(box, form.entries[box].amount + move)
 }
 
 test "a single box's example is the nearest, and the larger of two, however few the steps" {

@@ -1,6 +1,18 @@
-// A slow model of what makes an example the nearest.
+// Slow models of what makes an example the nearest.
 import big { Integer }
-import ./forms { Changes, Form }
+import ./forms { BoxId, Changes, Form, changes_of }
+
+// Tries each value in turn, outward from the entry and the larger first, without the solver.
+pub fn nearest_value(form: Form, box: BoxId, max_move: Int = Int.max_value()) -> Changes? {
+  for size in 0..=max_move {
+    for move in [size, -size] {
+      changes = changes_of([(box, form.entries[box].amount + move)])
+      if form.passes(changes) { return changes }
+    }
+  }
+
+  none
+}
 
 // Tries every way of moving the same boxes by up to 4, without the solver.
 pub fn expect_nothing_nearer(form: Form, example: Changes) {

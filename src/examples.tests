@@ -1,11 +1,6 @@
-import big { Integer }
-import ./forms { Form }
+import ./forms { Form, changes_of }
 import ./reading { read_form }
 import ./repair { attempt_on }
-
-fn changes_of(pairs: [(BoxId, Int)]) -> Changes {
-  Map.of(pairs, ((box, amount)) => (box, Integer.from_int(amount)))
-}
 
 fn nearest_within(form: Form, repair: Changes, steps: Int) -> Example {
   conditions = Conditions(form)
@@ -33,7 +28,7 @@ test "boxes get the larger of two values in their order" {
     == ["5", "-5", "5"]
 
   mirrored = read_form("c: max(a, -a) >= 5\nd: a + b = 0", "a = 0\nb = 0")
-  given = Map.of_pairs([(BoxId(1), Integer.from_int(-9)), (BoxId(0), Integer.from_int(9))])
+  given = changes_of([(1, -9), (0, 9)])
   expect nearest_within(mirrored, given, 100_000).changes.values().map(amount => amount.text())
     == ["5", "-5"]
 }

@@ -1,5 +1,10 @@
 import ./reading { read_form }
 
+// Builds changes from each box and its new amount.
+pub fn changes_of(pairs: [(BoxId, Int)]) -> Changes {
+  Map.of(pairs, ((box, amount)) => (box, Integer.from_int(amount)))
+}
+
 fn failed_names(rules: Str, entries: Str) -> List<Text> {
   read_form(rules, entries).failed_checks().map(check => check.name)
 }
@@ -18,5 +23,5 @@ test "a sum doesn't overflow" {
 test "a change takes the place of the entry" {
   form = read_form("c: a = b", "a = 1\nb = 2")
   expect not form.passes(Map())
-  expect form.passes(Map.of_pairs([(BoxId(1), Integer.from_int(1))]))
+  expect form.passes(changes_of([(1, 1)]))
 }

@@ -1,25 +1,11 @@
 import random
 import ./conditions { Conditions }
-import ./forms { BoxId, Changes, Form }
+import ./every_move { nearest_value }
+import ./forms { Form, changes_of }
 import ./nearest
 import ./reading { read_form }
 import ./repair { attempt_on, repaired_amounts }
 import ./samples
-
-fn moved(form: Form, move: Int) -> Changes {
-  Map.of_pairs([(BoxId(0), Integer.from_int(form.entries[0].amount + move))])
-}
-
-// Tries each move of box 0 of up to 200, outward and the larger first, without the solver.
-fn nearest_small_move(form: Form) -> Int? {
-  for size in 0..=200 {
-    for move in [size, -size] {
-      if form.passes(moved(form, move)) { return move }
-    }
-  }
-
-  none
-}
 
 test "a sweep finds what trying each move finds, or else gives up" {
   var rng = random.new(1), solved = 0, blocked = 0
@@ -38,13 +24,14 @@ test "a sweep finds what trying each move finds, or else gives up" {
     match solve(system, 0, edit budget) else continue {
       :solved(values) => {
         move = values[0].to_int() else panic("the form is small")
-        expect form.passes(moved(form, move))
-        expect nearest_small_move(form) == if move.abs() <= 200 { move } else { none }
+        found = changes_of([(0, form.entries[0].amount + move)])
+        expect form.passes(found)
+        expect nearest_value(form, 0, max_move: 200) == if move.abs() <= 200 { found } else { none }
         solved += 1
       }
       :contradiction(checks) => {
-        expect nearest_small_move(Form { ..form, checks: checks.map(id => form.checks[id]) })
-          is none
+        alone = Form { ..form, checks: checks.map(id => form.checks[id]) }
+        expect nearest_value(alone, 0, max_move: 200) is none
         blocked += 1
       }
     }
