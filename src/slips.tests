@@ -1,6 +1,6 @@
 import ./forms { Changes }
+import ./likeliest_model { slips_of }
 import ./reading { read_form }
-import ./typos { slips_of }
 
 fn is_slip_for(entry: Int, example: Str) -> Bool {
   is_slip(entry, Integer.parse_decimal(example) else panic("{example} isn't a whole number"))

@@ -2,9 +2,9 @@
 import random
 import server/scenarios { CommandResult }
 import /src/known_forms { needless_blame, two_mistakes }
+import /src/likeliest_model
 import /src/main { run_likeliest, run_on }
 import /src/samples
-import /src/typos
 
 const sum_rules = "income: total = wages + interest\n"
 const swapped_form = "interest = 9875\ntotal = 51125\nwages = 14250\n"
@@ -219,7 +219,7 @@ fn mistyped_sums(edit rng: random.Rng) -> samples.Files {
 
   for _ in 0..3 {
     edit amount = amounts[rng.below(9)]
-    slips = typos.slips_of(amount).keys().filter(typed => typed.to_int() is not none)
+    slips = likeliest_model.slips_of(amount).keys().filter(typed => typed.to_int() is not none)
     amount = slips[rng.below(slips.size)]
   }
 
@@ -244,7 +244,7 @@ test "--likeliest shows the full report's first set with the most slips, at any 
     full = run_on(files.rules, files.entries, "rules form {limits}")
     expect full.stderr == "" and not full.stdout.contains("slip")
 
-    stdout = typos.likeliest_report(full.stdout)
+    stdout = likeliest_model.likeliest_report(full.stdout)
     expect run_likeliest(files.rules, files.entries, limits) == CommandResult { ..full, stdout }
     reports.push(stdout)
   }
