@@ -9,6 +9,7 @@ import time
 
 
 def run(rules, amounts, verified=(), options=()):
+    """Returns the exit code and the whole report."""
     with open("rules", "w") as file:
         file.writelines(f"c{index}: {rule}\n" for index, rule in enumerate(rules))
     with open("form", "w") as file:
@@ -17,9 +18,13 @@ def run(rules, amounts, verified=(), options=()):
     command = [os.environ["PROGRAM"], "rules", "form", *options]
     done = subprocess.run(command, capture_output=True, text=True, timeout=50)
     assert done.stderr == "", done.stderr
-    if "--likeliest" in options:
-        return done.returncode, done.stdout
-    return done.returncode, done.stdout.partition("Search, for the smallest sets:\n")[2]
+    return done.returncode, done.stdout
+
+
+def search(rules, amounts, verified=(), options=()):
+    """Returns the exit code and just the search's section of the full report."""
+    code, report = run(rules, amounts, verified, options)
+    return code, report.partition("Search, for the smallest sets:\n")[2]
 
 
 def typos_in_a_large_grid():
@@ -39,7 +44,7 @@ def typos_in_a_large_grid():
         truth[cell] = amounts[cell]
         amounts[cell] += 10**index
 
-    code, report = run(rules, amounts)
+    code, report = search(rules, amounts)
     assert code == 1 and "Complete: found 1 set of 6 boxes" in report, report
     assert {box: int(value) for box, value in re.findall(r"(\w+) = (\d+)", report)} == truth, report
 
@@ -49,7 +54,7 @@ def verified_totals_that_disagree():
     stubs = {f"stub{index}": 9 for index in range(10_000)}
     totals = {"year_pay": 90_000, "w2_wages": 90_500}
     rules = [f"{total} = {' + '.join(stubs)}" for total in totals]
-    code, report = run(rules + [f"{stub} >= 0" for stub in stubs], stubs | totals, verified=totals)
+    code, report = search(rules + [f"{stub} >= 0" for stub in stubs], stubs | totals, verified=totals)
     assert code == 1 and report.endswith("one of these checks fails: c0, c1.\n"), report
 
 
@@ -58,7 +63,7 @@ def too_many_sets_to_try():
     rng = random.Random(2)
     amounts = {f"b{index}": 0 for index in range(200)}
     rules = ["{} + {} >= 1".format(*rng.sample(list(amounts), 2)) for _ in range(1000)]
-    code, report = run(rules, amounts, options=["--max-boxes", "1000"])
+    code, report = search(rules, amounts, options=["--max-boxes", "1000"])
     assert code == 3 and "UNFINISHED: the search stopped at --max-steps" in report, report
 
 
@@ -70,7 +75,7 @@ def too_many_limits_to_solve():
         " ".join(f"{rng.choice('+-')} {rng.randrange(2, 10**9)} * {box}" for box in amounts)
         for _ in range(60)
     ]
-    code, report = run([f"0 {rule} >= 1" for rule in rules], amounts)
+    code, report = search([f"0 {rule} >= 1" for rule in rules], amounts)
     assert code == 3 and "UNFINISHED: the search stopped at --max-steps" in report, report
 
 
@@ -79,20 +84,24 @@ def capped_totals_that_disagree():
     stubs = {f"stub{index}": 9 for index in range(10_000)}
     totals = {"year_pay": 50_000, "w2_wages": 50_500}
     rules = [f"{total} = {' + '.join(f'min({stub}, 5)' for stub in stubs)}" for total in totals]
-    code, report = run(rules, stubs | totals, verified=totals)
+    code, report = search(rules, stubs | totals, verified=totals)
     assert code == 1 and report.endswith("one of these checks fails: c0, c1.\n"), report
 
 
-def too_many_cases_to_try():
-    """One box is in 20,000 terms, and then 60 boxes need signs that make them add up to 2."""
+def too_many_terms_of_one_box():
+    """One box is in 20,000 terms of one check."""
     terms = " + ".join(f"percent(7.5, min(x, {index}))" for index in range(10_000))
-    code, report = run([f"{terms} = 3000001"], {"x": 0})
+    code, report = search([f"{terms} = 3000001"], {"x": 0})
     assert code == 3 and "UNFINISHED: the search stopped at --max-steps" in report, report
 
+
+def too_many_signs_to_try():
+    """60 boxes need signs that make them add up to 2."""
     rng = random.Random(4)
     amounts = {f"b{index}": 0 for index in range(60)}
     rules = [f"max({box}, -{box}) = {2 * rng.randrange(10**18)}" for box in amounts]
-    code, report = run(rules + [f"{' + '.join(amounts)} = 2"], amounts, options=["--max-boxes", "60"])
+    rules.append(f"{' + '.join(amounts)} = 2")
+    code, report = search(rules, amounts, options=["--max-boxes", "60"])
     assert code == 3 and "UNFINISHED: the search stopped at --max-steps" in report, report
 
 
@@ -100,7 +109,7 @@ def huge_factors_nested_twenty_deep():
     term = "x"
     for _ in range(10):
         term = f"9223372036854775807 * percent(1000, max({term}, 0))"
-    code, report = run([f"y = {term}"], {"x": 1, "y": 0})
+    code, report = search([f"y = {term}"], {"x": 1, "y": 0})
     assert code == 1 and "x = 0  # was 1" in report, report
     assert f"y = {92233720368547758070**10}  # was 0" in report, report
 
@@ -137,13 +146,13 @@ def many_ties_on_a_large_form():
         "The likeliest of 4,096 sets.",
     ], report
 
-    code, report = run(rules, amounts, options=["--max-sets", "5000"])
+    code, report = search(rules, amounts, options=["--max-sets", "5000"])
     assert code == 1 and report.count("For example:") == 4096, report[-500:]
 
 
 def seconds_to_list(rules, amounts, sets):
     start = time.monotonic()
-    _, report = run(rules, amounts, options=["--max-boxes", "10", "--max-sets", str(sets)])
+    _, report = search(rules, amounts, options=["--max-boxes", "10", "--max-sets", str(sets)])
     assert report.count("For example") == sets, report[-500:]
     return time.monotonic() - start
 
@@ -172,14 +181,14 @@ def allowance_that_many_rows_share():
     amounts = {"allowance": 21570}
     for row in rows:
         amounts |= {f"pay{row}": 15_000 + 100 * row, f"tax{row}": 486 + 20 * row}
-    code, report = run(rules, amounts)
+    code, report = search(rules, amounts)
     assert code == 1 and "allowance = 12572  # was 21570" in report, report
 
 
 def roundings_that_never_add_up():
     """The sum is even wherever x is, but no stretch of its values can be ruled out."""
     terms = " + ".join(f"2 * percent(50, x + {index}) - x" for index in range(500))
-    code, report = run([f"{terms} = 124751"], {"x": 0})
+    code, report = search([f"{terms} = 124751"], {"x": 0})
     assert code == 3 and "UNFINISHED: the search stopped at --max-steps" in report, report
 
 
@@ -192,7 +201,7 @@ def too_many_hard_examples():
         boxes = {f"r{row}c{column}": 10 for column in range(5)}
         rules.append(f"{' + '.join(boxes)} = 60")
         amounts |= boxes
-    code, report = run(rules, amounts, options=["--max-sets", "5000"])
+    code, report = search(rules, amounts, options=["--max-sets", "5000"])
     assert code == 1 and "Complete: found 1,250 sets" in report, report[-500:]
     assert "though nearer values may work" in report, report[-500:]
 
@@ -202,7 +211,8 @@ verified_totals_that_disagree()
 too_many_sets_to_try()
 too_many_limits_to_solve()
 capped_totals_that_disagree()
-too_many_cases_to_try()
+too_many_terms_of_one_box()
+too_many_signs_to_try()
 huge_factors_nested_twenty_deep()
 likeliest_of_a_thousand_sets()
 many_ties_on_a_large_form()
