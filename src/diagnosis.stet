@@ -4,7 +4,7 @@ import ./budget { Budget }
 import ./conditions { Conditions }
 import ./examples { Example, Examples }
 import ./forms { BoxId, Changes, Form, all_hold, changes_just, is_sound, may_blame }
-import ./old_checker
+import ./old_checker { OldChecker }
 import ./recheck
 import ./repair { Attempt }
 import ./search { BoxCount, Ending, Limits, Outcome }
@@ -83,13 +83,15 @@ pub fn diagnose(form: Form, limits: Limits) -> Findings? {
       and if findings.old_verdict is :works(example) { shown.has(example.changes) }
   }
 
-  old_checker.cross_check(form)
-  if form.passes(Map()) { return none }
+  with OldChecker = old_checker.CrashGuard {} {
+    old_checker.cross_check(form)
+    if form.passes(Map()) { return none }
 
-  conditions = Conditions(form)
-  findings = run_searches(form, conditions, old_checker.blame(form), limits)
-  check_examples(form, conditions, findings)
-  findings
+    conditions = Conditions(form)
+    findings = run_searches(form, conditions, old_checker.blame(form), limits)
+    check_examples(form, conditions, findings)
+    findings
+  }
 }
 
 // The values in the findings haven't been checked yet.

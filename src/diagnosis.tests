@@ -2,7 +2,7 @@ import random
 import sim
 import ./every_move { expect_nothing_nearer, nearest_value }
 import ./forms { changes_of }
-import ./old_checker { BoxValue, Fault, OldChecker }
+import ./old_checker { BoxValue, Fault, Question }
 import ./reading { read_form }
 import ./samples
 
@@ -101,8 +101,24 @@ test "a single box's example is the nearest, and the larger of two, however few 
 }
 
 test "there are no findings if the old checker objects to the form as entered" {
-  OldChecker.failed_checks.answer_next(["other"])
+  OldChecker.answer.answer_next(:ok([["other"]]))
   expect diagnose(read_form("p: a = b", "a = 1\nb = 2"), generous) fails Fault { .. }
+}
+
+// Knows the one form `p: a = b`. A call whose process dies is a panic, as it is here.
+type FakeChecker { example_answers: List<List<Text>> = [[], [], []], fatal_question: Text? = none }
+
+FakeChecker is OldChecker {
+  fn answer(self, _rules: Str, _values: [BoxValue], question: Question) -> OldChecker.answer {
+    (subject, lists): (Str, List<List<Text>>) = match question {
+      :failed_checks => ("form", [["p"]])
+      :failed_after_each(_) => ("examples", @example_answers)
+      :blame(_) => ("blame", [["a"]])
+    }
+
+    if @fatal_question is some(fatal) and fatal == subject { panic("the process ended") }
+    :ok(lists)
+  }
 }
 
 // It's asked about the search's two sets, and the old blame's values.
@@ -110,32 +126,8 @@ test "nor are there if it objects to any example, or leaves one out" {
   var answers = List.filled(3, List<Text>())
   objection = each(0..4)
   if objection < 3 { answers[objection].push("p") } else { answers.truncate(2) }
-  OldChecker.failed_after_each.answer_next(answers)
-  expect diagnose(read_form("p: a = b", "a = 1\nb = 2"), generous) fails Fault { .. }
-}
-
-// Knows the one rule `p: a = b`. A call whose process dies is a panic, as it is here.
-type DyingChecker { fatal_question: Text }
-
-DyingChecker is OldChecker {
-  fn failed_checks(self, _rules: Str, values: [BoxValue]) -> List<Text> {
-    if @fatal_question == "form" { panic("the process ended") }
-    if values[0].amount == values[1].amount { [] } else { ["p"] }
-  }
-
-  fn failed_after_each(
-    self,
-    _rules: Str,
-    _values: [BoxValue],
-    examples: [List<BoxValue>],
-  ) -> List<List<Text>> {
-    if @fatal_question == "examples" { panic("the process ended") }
-    examples.map(_ => List<Text>())
-  }
-
-  fn blame(self, _rules: Str, _values: [BoxValue], _verified: [Text]) -> List<Text> {
-    if @fatal_question == "blame" { panic("the process ended") }
-    ["a"]
+  with OldChecker = FakeChecker { example_answers: answers } {
+    expect diagnose(read_form("p: a = b", "a = 1\nb = 2"), generous) fails Fault { .. }
   }
 }
 
@@ -143,7 +135,7 @@ DyingChecker is OldChecker {
 test "it's a fault of the old checker's if its process dies at any point" {
   sim.allow_panics(1)
   form = read_form("p: a = b", "a = 1\nb = 2")
-  with OldChecker = DyingChecker { fatal_question: each("form", "blame", "examples") } {
+  with OldChecker = FakeChecker { fatal_question: each("form", "blame", "examples") } {
     expect diagnose(form, generous) fails Fault { message: "crashed" }
   }
 }

@@ -4,22 +4,32 @@ import sys
 from collections import defaultdict
 
 import formcheck
+from stet import Question
 
 # The reader has checked that each number fits in 64 bits, but it allows any count of leading zeros.
 sys.set_int_max_str_digits(0)
+
+
+def answer(rules, values, question):
+    checks, amounts = formcheck.parse_rules(rules), _amounts(values)
+    match question:
+        case Question.failed_checks:
+            return [_failed_names(checks, amounts)]
+        case Question.failed_after_each(examples):
+            return _failed_after_each(checks, amounts, examples)
+        case Question.blame(verified):
+            return [formcheck.blame(checks, amounts, set(verified))]
 
 
 def _amounts(values):
     return {value.name: value.amount for value in values}
 
 
-def failed_checks(rules, values):
-    checks = formcheck.parse_rules(rules)
-    return [check.name for check in formcheck.failed_checks(checks, _amounts(values))]
+def _failed_names(checks, amounts):
+    return [check.name for check in formcheck.failed_checks(checks, amounts)]
 
 
-def failed_after_each(rules, values, examples):
-    checks, amounts = formcheck.parse_rules(rules), _amounts(values)
+def _failed_after_each(checks, amounts, examples):
     failing, mentioning = set(), defaultdict(set)
     for index, check in enumerate(checks):
         if formcheck.failed_checks([check], amounts):
@@ -35,11 +45,6 @@ def failed_after_each(rules, values, examples):
         affected = sorted(failing.union(*(mentioning[box] for box in changes)))
         entered = {box: amounts[box] for box in changes}
         amounts.update(changes)
-        failed = formcheck.failed_checks([checks[index] for index in affected], amounts)
-        answers.append([check.name for check in failed])
+        answers.append(_failed_names([checks[index] for index in affected], amounts))
         amounts.update(entered)
     return answers
-
-
-def blame(rules, values, verified):
-    return formcheck.blame(formcheck.parse_rules(rules), _amounts(values), set(verified))

@@ -9,28 +9,37 @@ import ./forms { BoxId, Changes, Form }
 
 pub data BoxValue { name: Text, amount: Integer }
 
-// These block, and don't wait, since the program has nothing else to do meanwhile. That way they
-// all fail alike, and `ask` can handle any of them.
+// What the old module can be asked about a form. It answers with lists of names.
+pub type Question =
+  | failed_checks                            // one list, of the checks that fail
+  | failed_after_each(List<List<BoxValue>>)  // the same for each example, given its new values
+  | blame(List<Text>)                        // one list of boxes, given those that are verified
+
+// Each operation that waits has a result type of its own, so with just one, `ask` can handle every
+// fault. It has to wait, since a development build warns of a long call that blocks.
 pub port OldChecker {
-  failed_checks(rules: Str, values: [BoxValue]) -> List<Text> fails glue.LibraryError
+  answer(rules: Str, values: [BoxValue], question: Question) within forever
+    -> ok(List<List<Text>>) | failed(glue.LibraryError)
+}
 
-  // Each example has new values for some boxes, and gets its own list of failed checks.
-  failed_after_each(rules: Str, values: [BoxValue], examples: [List<BoxValue>]) -> List<List<Text>>
-    fails glue.LibraryError
+// A call panics if Python's process dies. This passes each call on, and turns that into an answer.
+pub data CrashGuard {}
 
-  blame(rules: Str, values: [BoxValue], verified: [Text]) -> List<Text> fails glue.LibraryError
+pub CrashGuard is OldChecker {
+  fn answer(self, rules: Str, values: [BoxValue], question: Question) -> OldChecker.answer {
+    tasks.isolated(() => OldChecker.answer(rules, values, question)) catch _ { :malformed }
+  }
 }
 
 // The old checker broke down, or gave an answer that can't be right.
 pub data Fault { message: Text }
 
-// Makes a call of the port. That panics if Python's process dies, so it gets a task of its own.
-fn ask<Answer: Copy + Owned>(call: concurrent fn() -> Answer fails glue.LibraryError) -> Answer {
-  tasks.isolated(call) catch e {
-    match e {
-      glue.LibraryError(raised) => fail Fault { message: "failed: {raised.message}" }
-      tasks.StopReport(_) => fail Fault { message: "crashed" }
-    }
+fn ask(form: Form, question: Question) -> List<List<Text>> {
+  match OldChecker.answer(form.rules_text, entered_values(form), question) {
+    :ok(lists) => lists
+    :failed(e) => fail Fault { message: "failed: {e.message}" }
+    :malformed => fail Fault { message: "crashed" }
+    :timed_out | :canceled => fail Fault { message: "didn't answer" }
   }
 }
 
@@ -44,10 +53,7 @@ pub fn entered_values(form: Form) -> List<BoxValue> {
 }
 
 // Returns the names of the checks that the form fails as it was filled in.
-pub fn failed_checks(form: Form) -> List<Text> {
-  values = entered_values(form)
-  ask(() => OldChecker.failed_checks(form.rules_text, values))
-}
+pub fn failed_checks(form: Form) -> List<Text> { ask(form, :failed_checks)[0] }
 
 // Fails unless the old module agrees with this program about which checks the form fails.
 pub fn cross_check(form: Form) {
@@ -76,7 +82,8 @@ fn named_values(form: Form, changes: Changes) -> List<BoxValue> {
 // once.
 pub fn confirm(form: Form, examples: [Changes]) {
   claim if succeeds {
-    last failed_after_each(rules, values, sent) returned answers
+    last OldChecker.answer(rules, values, question) returned :ok(answers)
+      and question is :failed_after_each(sent)
       and rules == form.rules_text
       and values == entered_values(form)
       and sent.size == examples.size == answers.size
@@ -85,23 +92,13 @@ pub fn confirm(form: Form, examples: [Changes]) {
       }
   }
 
-  named = examples.map(changes => named_values(form, changes))
-  answers = failed_after_each(form.rules_text, entered_values(form), named)
+  answers = ask(form, :failed_after_each(examples.map(changes => named_values(form, changes))))
   if answers.size != examples.size { fail Fault { message: "didn't answer for each example" } }
   for rejected in answers {
     if not rejected.is_empty() {
       fail Fault { message: "rejects values that should pass {rejected.join(", ")}" }
     }
   }
-}
-
-// `confirm`'s claim names this, since it can't look back at a call that another task made.
-fn failed_after_each(
-  rules: Str,
-  values: [BoxValue],
-  examples: [List<BoxValue>],
-) -> List<List<Text>> {
-  ask(() => OldChecker.failed_after_each(rules, values, examples))
 }
 
 // Returns the boxes that the old module blames, in the order that it blames them.
@@ -111,8 +108,7 @@ pub fn blame(form: Form) -> List<BoxId> {
   }
 
   verified = form.entries.filter(entry => entry.is_verified).map(entry => entry.name)
-  values = entered_values(form)
-  names = ask(() => OldChecker.blame(form.rules_text, values, verified))
+  names = ask(form, :blame(verified))[0]
 
   var box_named = Map<Text, BoxId>(), boxes = Set<BoxId>()
   for box, entry in form.entries { box_named[entry.name] = box }

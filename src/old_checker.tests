@@ -13,7 +13,9 @@ fn blamed_names(rules: Str, entries: Str) -> List<Text> {
 fn failed_in_whole_form(form: Form, changes: Changes) -> List<Text> {
   var values = entered_values(form)
   for box, amount in changes { values[box].amount = amount }
-  OldChecker.failed_checks(form.rules_text, values)
+  :ok([names]) =
+    OldChecker.answer(form.rules_text, values, :failed_checks) else panic("the Python failed")
+  names
 }
 
 test "it blames the most-mentioned box, and then does the same with the failures that are left" {
@@ -75,7 +77,7 @@ test "examples that it's given together get the answers that they'd get in the w
 
     alone = examples.map(changes => failed_in_whole_form(form, changes))
     named = examples.map(changes => named_values(form, changes))
-    expect OldChecker.failed_after_each(form.rules_text, entered_values(form), named) == alone
+    expect ask(form, :failed_after_each(named)) == alone
     passed += alone.count(names => names.is_empty())
   }
 
@@ -90,7 +92,7 @@ test "an exception is reported" {
 }
 
 test "blame for a verified box or an unknown one is refused" {
-  OldChecker.blame.answer_next([each("a", "z")])
+  OldChecker.answer.answer_next(:ok([[each("a", "z")]]))
   expect blame(read_form("c: a = b", "a = 1 verified\nb = 2")) fails Fault { .. }
 }
 

@@ -66,7 +66,9 @@ fn Reader.boxes_named(self, names: Str) -> List<BoxId> {
 fn Reader.old_blame(self) -> List<BoxId> {
   values = old_checker.entered_values(@form)
   verified = @form.entries.filter(entry => entry.is_verified).map(entry => entry.name)
-  OldChecker.blame(@form.rules_text, values, verified).map(name => @box_named(name))
+  :ok([names]) =
+    OldChecker.answer(@form.rules_text, values, :blame(verified)) else panic("the Python failed")
+  names.map(name => @box_named(name))
 }
 
 fn Reader.check_failures(self, lines: [Str]) {
@@ -109,7 +111,8 @@ fn Reader.check_example(edit self, lines: [Str]) -> List<BoxId>? {
     values[box].amount = amount
   }
 
-  expect OldChecker.failed_checks(@form.rules_text, values) == []
+  expect OldChecker.answer(@form.rules_text, values, :failed_checks) is :ok([failed])
+    and failed == []
   if heading == "For example:" {
     expect_nothing_nearer(@form, Map.of(boxes, box => (box, values[box].amount)))
     if boxes.size > 1 { @said.add(:nearest_of_several) }

@@ -72,7 +72,7 @@ test "the old blame can have a box that the search's set does without" with scen
 }
 
 test "nothing is reported if the old checker disagrees" with scenarios {
-  OldChecker.failed_checks.answer_next([])
+  OldChecker.answer.answer_next(:ok([[]]))
   expect run_on("p: a = b", "a = 1\nb = 2") == CommandResult {
     exit_code: 4,
     stderr: "which-box: the old checker disagrees about which checks fail\n",
