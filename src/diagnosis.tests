@@ -29,7 +29,7 @@ test "the old blame gets values if it has any" {
     == [changes_of([(0, 2)]), changes_of([(1, 1)])]
 }
 
-test "the old blame gets none if it would break another check" {
+test "the old blame gets no values if it would break another check" {
   findings = findings_for(read_form("p: a = b\nq: a <= 1", "a = 1\nb = 2"))
   expect findings.old_blame == [0] and findings.old_verdict == :cannot_work
   expect findings.examples.map(example => example.changes) == [changes_of([(1, 1)])]
@@ -55,7 +55,7 @@ test "no values for an example's boxes have a smaller largest change, or are nea
   expect of_several_boxes > 100
 }
 
-test "the old blame's example is just as near when it has several boxes" {
+test "the old blame's example is the nearest when it has several boxes" {
   var rng = random.new(2), of_several_boxes = 0
   for _ in 0..200 {
     form = samples.nearly_right_files(edit rng, has_own_limits: true).form()
@@ -68,7 +68,7 @@ test "the old blame's example is just as near when it has several boxes" {
   expect of_several_boxes > 100
 }
 
-test "examples are as near with min, max and percent" {
+test "examples are the nearest with min, max and percent" {
   var rng = random.new(3), of_several_boxes = 0
   for _ in 0..500 {
     form = samples.files_with_terms(edit rng, 3).form()
@@ -122,7 +122,7 @@ FakeChecker is OldChecker {
 }
 
 // It's asked about the search's two sets, and the old blame's values.
-test "nor are there if it objects to any example, or leaves one out" {
+test "there are no findings if the old checker objects to any example, or leaves one out" {
   var answers = List.filled(3, List<Text>())
   objection = each(0..4)
   if objection < 3 { answers[objection].push("p") } else { answers.truncate(2) }

@@ -18,19 +18,19 @@ fn failed_in_whole_form(form: Form, changes: Changes) -> List<Text> {
   names
 }
 
-test "it blames the most-mentioned box, and then does the same with the failures that are left" {
+test "the old checker blames the most-mentioned box, and again for the failures that are left" {
   rules = "p: a = c\nq: b = c\nr: d = e\ns: a = b"
   expect blamed_names(rules, "a = 1\nb = 1\nc = 2\nd = 3\ne = 4") == ["c", "d"]
   expect blamed_names(rules, "a = 1\nb = 1\nc = 2 verified\ne = 4\nd = 3") == ["a", "b", "e"]
   expect blamed_names("p: a = 2", "a = 1 verified") == []
 }
 
-test "it fails the same checks as this program does" (sample: samples.Sample) {
+test "the old checker fails the same checks as this program" (sample: samples.Sample) {
   form = sample.form()
   expect failed_checks(form) == form.failed_checks().map(check => check.name)
 }
 
-test "it reads the same spacing and comments" {
+test "the old checker reads the same spacing and comments as this program" {
   form = read_form("\u{feff}# é\r\n\r\n\tc : - 2 * a+007>=b # a = 1\r\nd:-a=-5", "a = 5\nb = -2")
   expect failed_checks(form) == ["c"]
 }
@@ -41,7 +41,7 @@ fn expect_refused_or_agreed(rules: Str) {
   expect failed_checks(form) == form.failed_checks().map(check => check.name)
 }
 
-test "it can read any rules that this program accepts, with any character added anywhere" {
+test "the old checker can read any accepted rules, with any character added anywhere" {
   rules = each("c: 2 * a >= b\n\nd: a = 1", "c:min(a,percent(7.5,b))=0")
   for code in u32(0)..0x10000 {
     c = Char.of(code) else continue
@@ -49,20 +49,20 @@ test "it can read any rules that this program accepts, with any character added 
   }
 }
 
-test "it can read them with any character repeated many times" {
+test "the old checker can read any accepted rules, with any character repeated many times" {
   rules = each("c: 2 * a >= b - 1 # why\n", "c:max(b,percent(7.5,a))=0")
   at = each(0..rules.size)
   expect_refused_or_agreed("{rules[..at]}{each("0", " ", "a", "\n").repeat(5000)}{rules[at..]}")
 }
 
-test "it's given changed values, of any size" {
+test "the old checker is given changed values, of any size" {
   form = read_form("c: a = -9223372036854775807 * b", "a = 0\nb = 1000")
   amount = Integer.from_int(-9223372036854775807).mul_int(1000)
   expect failed_in_whole_form(form, Map.of_pairs([(BoxId(0), amount)])) == []
   confirm(form, [Map.of_pairs([(BoxId(0), amount)])])
 }
 
-test "examples that it's given together get the answers that they'd get in the whole form" {
+test "examples that are sent together get the answers that they'd get in the whole form" {
   var rng = random.new(2), passed = 0
   for _ in 0..300 {
     form = samples.files_with_terms(edit rng, 6).form()
@@ -84,7 +84,7 @@ test "examples that it's given together get the answers that they'd get in the w
   expect passed > 100
 }
 
-test "an exception is reported" {
+test "an exception in the old checker is a fault" {
   form = Form { entries: [], checks: [], rules_text: "nonsense" }
   expect failed_checks(form) fails Fault { .. }
   expect blame(form) fails Fault { .. }
@@ -101,7 +101,7 @@ fn with_rules(rules: Str, entries: Str) -> Form {
   Form { ..read_form("", entries), rules_text: rules }
 }
 
-test "it works out min, max and percent" {
+test "the old checker works out min, max and percent" {
   (term, value) = each(
     ("min(a, 7 - b)", 5),
     ("max(a, 7 - b)", 9),
@@ -119,7 +119,7 @@ test "it works out min, max and percent" {
   expect failed_checks(form) == ["wrong"]
 }
 
-test "it refuses a term that's badly written" {
+test "the old checker refuses a term that's badly written" {
   too_deep = "min(1, ".repeat(21) + "1" + ")".repeat(21)
   term = each(
     "sum(a, a)",
@@ -142,7 +142,7 @@ test "a check mentions each box in it once, even in the sum that wasn't chosen" 
   expect blame(with_rules("p: b = max(c, c + min(c, c))", entries)) == [1]
 }
 
-test "it works out drawn terms as this program does, however large the values" {
+test "the old checker works out drawn terms as this program does, however large the values" {
   var rng = random.new(1)
   for _ in 0..500 {
     size = 10.pow(rng.between(1, 18))

@@ -102,7 +102,7 @@ test "there is no diagnosis when verified totals of 52 stubs with capped deducti
   expect hopeless_checks(form) is some(names) and names.has("year") and names.has("w2")
 }
 
-test "nor is there when gross and net totals are further apart than the caps allow" {
+test "there is no diagnosis when gross and net totals are further apart than the caps allow" {
   form = stubs(["cut# = min(percent(6.2, pay#), 55)", "net# = pay# - cut#"], "pay#", "net#", -9000)
   expect hopeless_checks(form) is not none
 }

@@ -6,6 +6,6 @@ test "a half goes away from zero, and anything less doesn't" {
   expect share_of(1, 500_000) == 1 and share_of(1, -500_000) == -1
 }
 
-test "it rounds as the library does" (rate: Rate, amount: Int) {
+test "a share rounds as the library does" (rate: Rate, amount: Int) {
   expect share_of(rate, amount) == amount.mul_div(rate, 1_000_000, :half_up)
 }

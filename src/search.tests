@@ -60,7 +60,7 @@ fn expect_exactly(form: Form, expected: List<List<BoxId>>) {
   }
 }
 
-test "it finds what trying every value of every subset finds" {
+test "the search finds what trying every value of every subset finds" {
   var rng = random.new(1)
   for _ in 0..400 {
     form = random_form(edit rng, 5, 4)
@@ -69,7 +69,7 @@ test "it finds what trying every value of every subset finds" {
   }
 }
 
-test "it does so with min, max and percent" {
+test "the search finds what trying every value finds, with min, max and percent" {
   set_time_limit(120s)
   var rng = random.new(5), sizes = Map<Int, Int>()
   for _ in 0..1000 {
@@ -83,7 +83,7 @@ test "it does so with min, max and percent" {
   expect every size in 0..=3 { sizes[size] > 5 }
 }
 
-test "it finds what solving for every subset finds, on larger forms" {
+test "the search finds what solving for every subset finds, on larger forms" {
   var rng = random.new(2)
   for _ in 0..60 {
     form = random_form(edit rng, 8, 6)
@@ -92,7 +92,9 @@ test "it finds what solving for every subset finds, on larger forms" {
   }
 }
 
-test "it does so where values are unbounded" (sample: samples.Sample) {
+test "the search finds what solving for every subset finds, where values are unbounded" (
+  sample: samples.Sample,
+) {
   form = sample.form()
   if form.passes(Map()) { return }
   expect_exactly(form, smallest_sets(form, boxes => solver_can_repair(form, boxes)))
@@ -129,7 +131,7 @@ fn smallest_payslip_sets(amounts: [Int; 5]) -> List<List<BoxId>> {
   sets.keys().filter(boxes => boxes.size == least).sorted()
 }
 
-test "on a payslip with rates and typos, it finds what working out each payslip finds" {
+test "on a payslip with rates and typos, the search finds what working out each payslip finds" {
   var rng = random.new(3)
   for _ in 0..150 {
     var amounts = right_payslip(rng.below(10.pow(rng.between(4, 9))))
@@ -147,7 +149,7 @@ test "on a payslip with rates and typos, it finds what working out each payslip 
   }
 }
 
-test "with any number of steps, it's either complete or says that it isn't" {
+test "with any number of steps, the search is either complete or says that it isn't" {
   all_sets: List<List<BoxId>> = [[0, 2], [0, 3], [1, 2], [1, 3]]
   var seen_sizes = Set<Int>()
   for max_steps in 1..300 {
@@ -161,13 +163,13 @@ test "with any number of steps, it's either complete or says that it isn't" {
   expect seen_sizes.size == 5
 }
 
-test "it's unfinished only if there are more sets than were asked for" {
+test "the search is unfinished only if there are more sets than were asked for" {
   expect search(two_mistakes.form(), Limits { ..generous, max_sets: 4 }).ending == :complete
   outcome = search(two_mistakes.form(), Limits { ..generous, max_sets: 3 })
   expect outcome.ending == :unfinished(:sets) and outcome.repairs.size == 3
 }
 
-test "it's unfinished if it needs more boxes than were allowed" {
+test "the search is unfinished if it needs more boxes than were allowed" {
   expect search(two_mistakes.form(), Limits { ..generous, max_boxes: 2 }).ending == :complete
   expect search(two_mistakes.form(), Limits { ..generous, max_boxes: 1 })
     == Outcome { size: 1, repairs: [], ending: :unfinished(:boxes) }
@@ -191,7 +193,7 @@ fn is_settled_within(form: Form, steps: Int) -> Bool {
   true
 }
 
-test "at any limits, it says that nothing works if --max-steps is enough to show just that" {
+test "at any limits, the search says that nothing works if --max-steps is enough to show just that" {
   var rng = random.new(4), hopeless_forms = 0
   for _ in 0..200 {
     form = random_form(edit rng, 5, 4)

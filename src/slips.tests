@@ -49,7 +49,7 @@ test "an example beyond 64 bits can be a slip" {
   expect not is_slip_for(Int.max_value(), "922337203685477580700")
 }
 
-test "it agrees with making every slip, on every pair of small numbers" {
+test "is_slip agrees with making every slip, on every pair of small numbers" {
   for entry in -120..=1200 {
     slips = slips_of("{entry}")
     for example in -120..=1200 {
@@ -58,7 +58,10 @@ test "it agrees with making every slip, on every pair of small numbers" {
   }
 }
 
-test "it agrees on any entry, for one slip and for two" (entry: Int, pick: Size) {
+test "is_slip agrees with making every slip on any entry, for one slip and for two" (
+  entry: Int,
+  pick: Size,
+) {
   slips = slips_of("{entry}")
   first = slips.keys()[pick % slips.size]
   for typed in slips.union(slips_of(first)) {

@@ -131,7 +131,7 @@ fn Rate.rows(self, share: Int) -> List<Row> {
   [at_least, at_most]
 }
 
-test "with rates and real amounts, it agrees with trying each amount in a range" {
+test "with rates and real amounts, the solver agrees with trying each amount in a range" {
   set_time_limit(120s)
   var rng = random.new(2), solved = 0
   for round in 0..200 {

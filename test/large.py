@@ -54,7 +54,8 @@ def verified_totals_that_disagree():
     stubs = {f"stub{index}": 9 for index in range(10_000)}
     totals = {"year_pay": 90_000, "w2_wages": 90_500}
     rules = [f"{total} = {' + '.join(stubs)}" for total in totals]
-    code, report = search(rules + [f"{stub} >= 0" for stub in stubs], stubs | totals, verified=totals)
+    rules += [f"{stub} >= 0" for stub in stubs]
+    code, report = search(rules, stubs | totals, verified=totals)
     assert code == 1 and report.endswith("one of these checks fails: c0, c1.\n"), report
 
 
