@@ -20,6 +20,21 @@ test "the likeliest set is the one with a slip, though it's listed last" with sc
   expect run_likeliest(sum_rules, swapped_form) == CommandResult { exit_code: 1, stdout }
 }
 
+const return_rules: [u8] = embed "../../examples/return.rules"
+const return_form: [u8] = embed "../../examples/return.form"
+
+test "the likeliest set of the example return is its typo" with scenarios {
+  stdout = """
+    Blame dividends. For example:
+      dividends = 1840  # was 1480, a slip
+    The likeliest of 2 sets.
+
+    """
+
+  expect run_likeliest(return_rules.utf8_lossy(), return_form.utf8_lossy())
+    == CommandResult { exit_code: 1, stdout }
+}
+
 test "with no slips, the likeliest set is the first" with scenarios {
   stdout = """
     Blame interest. For example:
