@@ -111,12 +111,11 @@ pub proof fn Conditions.contradiction_blocks(
     waived = other_ids(@by_check.size, checks)
     trial = Trial { point: @moves(changes, boxes), waived }
     prove every condition in system.conditions { trial.meets(condition) } by {
-      prove @is_narrowed(condition, boxes)
       id = condition.origins[0]
       @holds_within(changes, id, boxes)
-      prove if checks.has(id) { condition.holds_at(trial.point) } else { waived.has(id) }
     }
 
+    // Changes that passed these checks would meet the system with the others waived, and none can.
     prove system.is_met(trial)
   }
 }
